@@ -1,0 +1,104 @@
+// The bubble on the pipe, as a row of rings. Each ring keeps the glass that it was gathered with,
+// so a wall's thickness isn't stored: it's that glass, spread over the ring's surface.
+import ./outline { Outline, Point, Section, mm }
+import ./ring { Ring, degree }
+
+pub const ring_count = 32
+pub const pipe_radius = 8 * mm
+
+const gathered_wall = 8 * mm
+const gathered_heat = 1050 * degree
+const gathered_radius = 18 * mm
+
+pub type RingIndex = Int where 0 <= it < ring_count
+
+// The rings run from the pipe to the tip.
+type Rings = List<Ring> where it.size == ring_count
+
+pub type Glass { pub readonly rings: Rings }
+
+// Returns a lump that's fresh from the furnace: a thick teardrop with a small bubble in it.
+pub fn Glass.gather() -> Glass {
+  // The rings are closer together at the tip, where the outline turns fastest.
+  lengths = List.filled_by(ring_count, index => 2 * mm - max(index - 23, 0) * 200)
+  widest_at = lengths.sum() - gathered_radius
+  empty = Glass {
+    rings: List.filled_by(ring_count, index => Ring {
+      glass: 0,
+      radius: teardrop_radius(lengths[..index].sum() + lengths[index] / 2, widest_at),
+      length: lengths[index],
+      heat: gathered_heat,
+    }),
+  }
+
+  Glass {
+    rings: List.filled_by(ring_count, index => Ring {
+      ..empty.rings[index],
+      glass: empty.surface(index) * gathered_wall,
+    }),
+  }
+}
+
+// An S-curve leads from the pipe to the widest point, and a half ball closes the end.
+fn teardrop_radius(x: Int, widest_at: Int) -> Int {
+  if x >= widest_at {
+    return (gathered_radius.pow(2) - (x - widest_at).pow(2)).isqrt()
+  }
+
+  along = x * 1000 / widest_at
+  pipe_radius + (gathered_radius - pipe_radius) * along * along * (3000 - 2 * along) / 1000.pow(3)
+}
+
+// The area of a ring divided by 2π. A ring is a slice of a cone, which meets each neighbor halfway.
+pub fn Glass.surface(self, index: RingIndex) -> Int {
+  claim result > 0
+
+  here = @rings[index]
+  near = if index == 0 { pipe_radius } else { (@rings[index - 1].radius + here.radius) / 2 }
+  far = if index == ring_count - 1 { 0 } else { (here.radius + @rings[index + 1].radius) / 2 }
+  width = (here.length * here.length + (near - far) * (near - far)).isqrt()
+  (near + far) / 2 * width
+}
+
+// The thickness of a ring's wall.
+pub fn Glass.wall(self, index: RingIndex) -> Size {
+  // The wall holds the ring's glass, to the nearest micrometre below.
+  claim result * @surface(index) <= @rings[index].glass < (result + 1) * @surface(index)
+
+  @rings[index].glass / @surface(index)
+}
+
+pub fn Glass.length(self) -> Int { @rings.sum(each => each.length) }
+
+// The distance from the pipe to the middle of a ring.
+pub fn Glass.middle(self, index: RingIndex) -> Int {
+  @rings[..index].sum(each => each.length) + @rings[index].length / 2
+}
+
+// Returns the ring at this distance from the pipe, or none if that's past the tip.
+pub fn Glass.ring_at(self, x: Size) -> RingIndex? {
+  var end = 0
+  for index, each in @rings {
+    end += each.length
+    if x < end { return index }
+  }
+
+  none
+}
+
+// The outline has a point at the pipe, one in the middle of each ring, and one at the tip.
+pub fn Glass.outline(self) -> Outline {
+  var points: List<Point> = [Point { x: 0, section: Section { radius: pipe_radius } }]
+  var x = 0, drop = 0, slope = 0
+  for each in @rings {
+    slope += each.bend
+    fall = slope * each.length / 1_000_000
+    section = Section { radius: each.radius, drop: drop + fall / 2 }
+    points.push(Point { x: x + each.length / 2, section })
+    x += each.length
+    drop += fall
+  }
+
+  points.push(Point { x, section: Section { radius: 0, drop } })
+  Outline { points }
+}
