@@ -1,7 +1,7 @@
 // The bubble on the pipe, as a row of rings. Each ring keeps the glass that it was gathered with,
 // so a wall's thickness isn't stored: it's that glass, spread over the ring's surface.
 import ./outline { Outline, Point, Section, mm }
-import ./ring { Ring, degree }
+import ./ring { Forces, Ring, Site, degree }
 
 pub const ring_count = 32
 pub const pipe_radius = 8 * mm
@@ -101,4 +101,14 @@ pub fn Glass.outline(self) -> Outline {
 
   points.push(Point { x, section: Section { radius: 0, drop } })
   Outline { points }
+}
+
+// Lets one tick pass.
+pub fn Glass.tick(edit self, forces: Forces) {
+  @rings = List.filled_by(ring_count, index => @rings[index].after_tick(@site(index), forces))
+}
+
+fn Glass.site(self, index: RingIndex) -> Site {
+  (near, far) = (@rings[max(index - 1, 0)], @rings[min(index + 1, ring_count - 1)])
+  Site { x: @middle(index), wall: @wall(index), neighbors_heat: (near.heat + far.heat) / 2 }
 }

@@ -12,3 +12,23 @@ test "each ring is found at its own middle, and none is past the tip" {
   expect lump.outline().at(lump.middle(index))?.radius == lump.rings[index].radius
   expect lump.ring_at(lump.length()) is none
 }
+
+fn Glass.after(self, seconds: Int, forces: Forces = Forces {}) -> Glass {
+  var worked = copy self
+  for _ in 0..seconds * ring.ticks_per_second { worked.tick(forces) }
+  worked
+}
+
+fn Glass.degrees(self, index: RingIndex) -> Int { @rings[index].heat / degree }
+
+test "glass cools in the air, but never below the room's temperature" {
+  expect 800 < Glass.gather().after(10).degrees(16) < 900
+  expect 20 <= Glass.gather().after(900).degrees(16) < 60
+}
+
+test "the furnace heats only what's past its mouth" {
+  cooled = Glass.gather().after(20)
+  reheated = cooled.after(5, Forces { furnace_mouth: 35 * mm })
+  expect reheated.degrees(31) > 1000
+  expect reheated.degrees(0) < cooled.degrees(0)
+}

@@ -23,3 +23,43 @@ pub data Ring {
   bend: Int where 0 <= it <= max_bend = 0,
   heat: Heat,
 }
+
+// Time passes in ticks, and each rate below is for one tick.
+pub const ticks_per_second = 20
+
+// What's being done to the glass.
+pub data Forces {
+  // The glass beyond this distance from the pipe is in the furnace.
+  furnace_mouth: Int? = none,
+}
+
+// What a ring feels of the rest of the bubble.
+pub data Site {
+  // The distance from the pipe.
+  x: Size,
+  wall: Size,
+  neighbors_heat: Heat,
+}
+
+// The furnace's heat fades in over this distance on each side of its mouth.
+pub const furnace_fringe = 12 * mm
+
+// Returns the ring as it is one tick later.
+pub fn Ring.after_tick(self, site: Site, forces: Forces) -> Ring {
+  Ring { ..self, heat: next_heat(@heat, site, forces) }
+}
+
+// Thin walls both heat and cool faster than thick ones, and the hottest glass cools fastest.
+fn next_heat(heat: Heat, site: Site, forces: Forces) -> Heat {
+  inside = share_in_furnace(site.x, forces)
+  gained = (furnace_heat - heat) * inside / 5 / (site.wall + 6 * mm)
+  lost = heat * (heat - room_heat) / 70_000 * (1000 - inside) / 1000 / (site.wall + 4 * mm)
+  conducted = (site.neighbors_heat - heat) / 25
+  heat + gained - lost + conducted
+}
+
+// In thousandths.
+fn share_in_furnace(x: Size, forces: Forces) -> Int {
+  mouth = forces.furnace_mouth else return 0
+  ((x - mouth + furnace_fringe) * 1000 / (2 * furnace_fringe)).clamp(0, 1000)
+}
