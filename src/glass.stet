@@ -1,6 +1,6 @@
 // The bubble on the pipe, as a row of rings. Each ring keeps the glass that it was gathered with,
 // so a wall's thickness isn't stored: it's that glass, spread over the ring's surface.
-import ./outline { Outline, Point, Section, mm }
+import ./outline { Outline, Point, Radius, Section, mm }
 import ./ring { Forces, Ring, Site, degree }
 
 pub const ring_count = 32
@@ -49,15 +49,22 @@ fn teardrop_radius(x: Int, widest_at: Int) -> Int {
   pipe_radius + (gathered_radius - pipe_radius) * along * along * (3000 - 2 * along) / 1000.pow(3)
 }
 
-// The area of a ring divided by 2π. A ring is a slice of a cone, which meets each neighbor halfway.
+// The area of a ring divided by 2π. It follows the outline, which turns at the ring's middle.
 pub fn Glass.surface(self, index: RingIndex) -> Int {
   claim result > 0
 
   here = @rings[index]
-  near = if index == 0 { pipe_radius } else { (@rings[index - 1].radius + here.radius) / 2 }
-  far = if index == ring_count - 1 { 0 } else { (here.radius + @rings[index + 1].radius) / 2 }
-  width = (here.length * here.length + (near - far) * (near - far)).isqrt()
-  (near + far) / 2 * width
+  near = if index == 0 { pipe_radius } else { joint_radius(@rings[index - 1], here) }
+  far = if index == ring_count - 1 { 0 } else { joint_radius(here, @rings[index + 1]) }
+  cone_surface(near, here.radius, here.length / 2) + cone_surface(here.radius, far, here.length / 2)
+}
+
+fn joint_radius(near: Ring, far: Ring) -> Radius {
+  (near.radius * far.length + far.radius * near.length) / (near.length + far.length)
+}
+
+fn cone_surface(from: Radius, to: Radius, length: Int) -> Int {
+  (from + to) / 2 * (length * length + (to - from) * (to - from)).isqrt()
 }
 
 // The thickness of a ring's wall.
@@ -105,10 +112,37 @@ pub fn Glass.outline(self) -> Outline {
 
 // Lets one tick pass.
 pub fn Glass.tick(edit self, forces: Forces) {
+  // No ring gains or loses any glass.
+  claim every index in 0..ring_count { @rings[index].glass == (old @rings)[index].glass }
+
+  // A ring that has set keeps its radius, its length and its bend.
+  claim every index, was in old @rings {
+    if was.heat <= ring.setting_heat { @rings[index] == Ring { ..was, heat: @rings[index].heat } }
+  }
+
   @rings = List.filled_by(ring_count, index => @rings[index].after_tick(@site(index), forces))
 }
 
 fn Glass.site(self, index: RingIndex) -> Site {
   (near, far) = (@rings[max(index - 1, 0)], @rings[min(index + 1, ring_count - 1)])
-  Site { x: @middle(index), wall: @wall(index), neighbors_heat: (near.heat + far.heat) / 2 }
+  Site {
+    x: @middle(index),
+    wall: @wall(index),
+    neighbors_heat: (near.heat + far.heat) / 2,
+    smooth_radius: @smooth_radius(index),
+    load: (ring_count - index) * 1000 / ring_count,
+  }
+}
+
+fn Glass.smooth_radius(self, index: RingIndex) -> Radius {
+  here = @rings[index]
+
+  // Smoothing the last few rings would draw the round tip into a point.
+  if index >= ring_count - 4 { return here.radius }
+
+  far = @rings[index + 1]
+  near_radius = if index == 0 { pipe_radius } else { @rings[index - 1].radius }
+  near_gap = here.length + if index == 0 { 0 } else { @rings[index - 1].length }
+  far_gap = here.length + far.length
+  (near_radius * far_gap + far.radius * near_gap) / (near_gap + far_gap)
 }

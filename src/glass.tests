@@ -32,3 +32,122 @@ test "the furnace heats only what's past its mouth" {
   expect reheated.degrees(31) > 1000
   expect reheated.degrees(0) < cooled.degrees(0)
 }
+
+const blowing = Forces { is_blowing: true }
+const in_furnace = Forces { furnace_mouth: -ring.furnace_fringe }
+
+// How far a ring widens in one second of blowing, in thousandths of its size.
+fn Glass.swell(self, index: RingIndex) -> Int {
+  @after(1, blowing).rings[index].radius * 1000 / @rings[index].radius - 1000
+}
+
+fn Glass.with_heat(self, degrees: Int) -> Glass {
+  Glass { rings: @rings.map(each => Ring { ..each, heat: degrees * degree }) }
+}
+
+test "blowing widens the bubble and thins its walls" {
+  blown = Glass.gather().after(3, blowing)
+  expect blown.outline().widest() > 23 * mm and blown.wall(20) < 6 * mm
+}
+
+test "the hot end swells and the cold end doesn't" {
+  tube = Glass.gather().after(6, Forces { tilt: :down }).after(20)
+  heated = tube.after(5, Forces { furnace_mouth: tube.middle(18) })
+  expect heated.swell(8) == 0 and heated.swell(24) > 80
+}
+
+test "at one temperature, a thin wall swells faster than a thick one" {
+  even = Glass.gather().with_heat(1000)
+  var thinned = copy even
+  for index in 16..24 { thinned.rings[index].glass /= 4 }
+  expect thinned.swell(20) > even.swell(20) * 3 / 2
+}
+
+test "thin glass cools faster than thick" {
+  thin = Glass.gather().after(6, blowing).with_heat(1000)
+  expect thin.after(5).degrees(20) < Glass.gather().with_heat(1000).after(5).degrees(20) - 30
+}
+
+test "tilting down draws out a neck, and tilting up shortens the piece" {
+  drawn = Glass.gather().after(5, Forces { tilt: :down })
+  expect drawn.length() > 110 * mm and drawn.rings[8].radius < Glass.gather().rings[8].radius
+  expect drawn.after(2, Forces { tilt: :up }).length() < drawn.length() - 5 * mm
+}
+
+test "hot glass droops when the turning slows, and comes back into line when it's steady" {
+  drooped = Glass.gather().after(4, Forces { spin: :stopped })
+  slow = Glass.gather().after(4, Forces { spin: :slow })
+  expect drooped.outline().lowest() > 10 * mm
+  expect 0 < slow.outline().lowest() < drooped.outline().lowest() / 2
+  expect Glass.gather().after(4).outline().lowest() == 0
+  expect drooped.after(6, in_furnace).outline().lowest() < 1 * mm
+}
+
+test "a fast spin flings the piece wide and short" {
+  flung = Glass.gather().after(5, Forces { spin: :fast })
+  expect flung.outline().widest() > 21 * mm and flung.length() < 50 * mm
+}
+
+test "a pinch narrows and chills only the spot under the tool" {
+  bubble = Glass.gather().after(4, Forces { tilt: :down }).with_heat(1100)
+  pinched = bubble.after(2, Forces { pinch_at: bubble.middle(18) })
+  left_alone = bubble.after(2)
+  expect pinched.rings[18].radius < left_alone.rings[18].radius * 2 / 3
+  expect pinched.degrees(18) < left_alone.degrees(18) - 50
+  expect pinched.rings[2] == left_alone.rings[2]
+}
+
+type Millimetres = Int where 0 <= it <= 250
+
+data Handling {
+  furnace_mouth: Millimetres?,
+  is_blowing: Bool,
+  tilt: ring.Tilt,
+  spin: ring.Spin,
+  pinch_at: Millimetres?,
+}
+
+type Handlings = List<Handling> where it.size <= 12
+
+fn Handling.forces(self) -> Forces {
+  Forces {
+    furnace_mouth: @furnace_mouth.map(at => at * mm),
+    is_blowing: @is_blowing,
+    tilt: @tilt,
+    spin: @spin,
+    pinch_at: @pinch_at.map(at => at * mm),
+  }
+}
+
+// Measures the glass from the outside, in cubic millimetres, by walking along its outline in small
+// steps and adding up the wall that covers each one.
+fn Glass.measured_volume(self) -> F64 {
+  shape = @outline()
+  var volume = 0.0, start = 0
+  for index, each in @rings {
+    for step in 0..8 {
+      (near, far) = (start + each.length * step / 8, start + each.length * (step + 1) / 8)
+      (from, to) = (F64(shape.at(near)?.radius else 0), F64(shape.at(far)?.radius else 0))
+      area = 3.14159 * (from + to) * (F64(far - near).powi(2) + (to - from).powi(2)).sqrt()
+      volume += area * F64(@wall(index))
+    }
+
+    start += each.length
+  }
+
+  volume / 1e9
+}
+
+test "the walls that a player sees hold the glass that was gathered" (handlings: Handlings) {
+  var piece = Glass.gather()
+  for handling in handlings {
+    piece = piece.after(1, handling.forces())
+    expect 0.99 < piece.measured_volume() / Glass.gather().measured_volume() < 1.01
+  }
+}
+
+test "a cold piece keeps its outline, however it's handled" (handling: Handling) {
+  cold = Glass.gather().after(4, blowing).after(2, Forces { spin: :stopped }).after(20)
+  forces = Forces { ..handling.forces(), furnace_mouth: none }
+  expect cold.after(3, forces).outline() == cold.outline()
+}

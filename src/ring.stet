@@ -1,5 +1,7 @@
-// One hoop of the bubble.
-import ./outline { max_radius, mm }
+// One hoop of the bubble, and how it heats, cools and flows.
+import ./outline { Radius, max_radius, mm }
+
+const million = 1_000_000
 
 pub const min_radius = 1 * mm
 pub const min_length = 200
@@ -15,6 +17,9 @@ pub type Heat = Int where room_heat <= it <= furnace_heat
 // How much more steeply a ring slopes down than the one before it, in millionths.
 pub const max_bend = 60_000
 
+// A share of something, in thousandths.
+pub type Share = Int where 0 <= it <= 1000
+
 pub data Ring {
   // The ring's volume divided by 2π, which is its wall's thickness times its radius and its width.
   glass: Int where 0 <= it <= 1_000_000_000_000,
@@ -27,10 +32,28 @@ pub data Ring {
 // Time passes in ticks, and each rate below is for one tick.
 pub const ticks_per_second = 20
 
+// Glass this cool is rigid.
+pub const setting_heat = 700 * degree
+
+pub type Tilt = up | level | down
+
+// `sag` is the percentage of gravity's pull that the turning doesn't cancel.
+pub table Spin | sag: Int {
+  stopped      | 100
+  slow         | 30
+  steady       | 0
+  fast         | 0
+}
+
 // What's being done to the glass.
 pub data Forces {
   // The glass beyond this distance from the pipe is in the furnace.
   furnace_mouth: Int? = none,
+  is_blowing: Bool = false,
+  tilt: Tilt = :level,
+  spin: Spin = :steady,
+  // Where the tool is squeezing the glass, if it is.
+  pinch_at: Int? = none,
 }
 
 // What a ring feels of the rest of the bubble.
@@ -39,14 +62,81 @@ pub data Site {
   x: Size,
   wall: Size,
   neighbors_heat: Heat,
+  // The radius that would put this ring in line with its neighbors.
+  smooth_radius: Radius,
+  // The share of the piece that hangs from this ring.
+  load: Share,
 }
 
 // The furnace's heat fades in over this distance on each side of its mouth.
 pub const furnace_fringe = 12 * mm
 
+// The tool squeezes the glass this far to each side, and can't close it any further than this.
+pub const pinch_reach = 20 * mm
+const pinched_radius = 5 * mm
+
+// The pipe steadies the glass that's this close to it.
+const pipe_grip = 24 * mm
+
+pub fn softness(heat: Heat) -> Share {
+  max(heat - setting_heat, 0) * 1000 / (furnace_heat - setting_heat)
+}
+
 // Returns the ring as it is one tick later.
 pub fn Ring.after_tick(self, site: Site, forces: Forces) -> Ring {
-  Ring { ..self, heat: next_heat(@heat, site, forces) }
+  claim result.glass == @glass
+  claim if @heat <= setting_heat { result == Ring { ..self, heat: result.heat } }
+
+  heat = next_heat(@heat, site, forces)
+  soft = softness(@heat)
+  if soft == 0 { return Ring { ..self, heat } }
+
+  (widening, lengthening) = @growth(site, forces)
+  freedom = min(site.x, pipe_grip) * 1000 / pipe_grip
+  smoothed = (site.smooth_radius - @radius) * soft * 30 / million
+  pinched = max(@radius - pinched_radius, 0) * soft * share_pinched(site.x, forces) / 20 / million
+  radius = @radius + @radius * widening * freedom / 1000 / million + smoothed - pinched
+  length = @length + @length * lengthening / million
+
+  // Glass gives only so far. A player who pushes it to these limits is soon to lose the piece.
+  Ring {
+    glass: @glass,
+    radius: radius.clamp(min_radius, max_radius),
+    length: length.clamp(min_length, max_length),
+    bend: min(@next_bend(site, forces.spin), max_bend),
+    heat,
+  }
+}
+
+// How much wider and how much longer a ring gets, in millionths of its size.
+fn Ring.growth(self, site: Site, forces: Forces) -> (Int, Int) {
+  soft = softness(@heat)
+  blown = if forces.is_blowing { swelling(@heat, site.wall) } else { 0 }
+  flung = if forces.spin is :fast { soft * 4 } else { 0 }
+  stretched = match forces.tilt {
+    :down => soft * site.load * 65 / @length
+    :level => 0
+    :up => -soft * 8
+  }
+
+  (blown + flung - stretched * 22 / 100, blown * 6 / 10 - flung * 7 / 10 + stretched)
+}
+
+// How much a breath widens a ring, in millionths of its size.
+pub fn swelling(heat: Heat, wall: Size) -> Size { softness(heat) * 90_000 / (wall + 5 * mm) }
+
+// Soft glass sags unless it's turned, and steady turning lets it fall back into line.
+fn Ring.next_bend(self, site: Site, spin: Spin) -> Size {
+  soft = softness(@heat)
+  if spin.sag == 0 { return @bend - @bend * soft / 20_000 }
+  @bend + soft * site.load * spin.sag / 200_000
+}
+
+fn share_pinched(x: Size, forces: Forces) -> Share {
+  tool = forces.pinch_at else return 0
+  away = min((x - tool).abs(), pinch_reach) * 1000 / pinch_reach
+  near = 1000 - away * away / 1000
+  near * near / 1000
 }
 
 // Thin walls both heat and cool faster than thick ones, and the hottest glass cools fastest.
@@ -55,11 +145,18 @@ fn next_heat(heat: Heat, site: Site, forces: Forces) -> Heat {
   gained = (furnace_heat - heat) * inside / 5 / (site.wall + 6 * mm)
   lost = heat * (heat - room_heat) / 70_000 * (1000 - inside) / 1000 / (site.wall + 4 * mm)
   conducted = (site.neighbors_heat - heat) / 25
-  heat + gained - lost + conducted
+  chilled_by_tool = (heat - room_heat) * share_pinched(site.x, forces) * 3 / million
+  heat + gained - lost + conducted - chilled_by_tool
 }
 
-// In thousandths.
-fn share_in_furnace(x: Size, forces: Forces) -> Int {
+fn share_in_furnace(x: Size, forces: Forces) -> Share {
   mouth = forces.furnace_mouth else return 0
   ((x - mouth + furnace_fringe) * 1000 / (2 * furnace_fringe)).clamp(0, 1000)
+}
+
+// Of two walls, the one that's at least as hot and at least as thin swells at least as fast.
+pub proof fn hot_thin_walls_swell_first(hot: Heat, cool: Heat, thin: Size, thick: Size) {
+  require hot >= cool, thin <= thick
+
+  claim swelling(hot, thin) >= swelling(cool, thick)
 }
