@@ -1,5 +1,6 @@
 // One piece being worked: the glass, and the controls that act on it as time passes.
 import ./glass { Glass }
+import ./hazards { Hazard, Strain }
 import ./outline { mm }
 import ./ring { Forces, Spin, Tilt }
 
@@ -41,19 +42,40 @@ pub type Bench {
   pub readonly has_begun: Bool = false,
   puff_ticks: Size = 0,
   pinch_ticks: Size = 0,
+  // There's one for each hazard.
+  strains: Strains = List.filled(Hazard.all.size, Strain.new()),
+  // What broke the piece, if it's broken.
+  pub readonly loss: Hazard? = none,
 }
+  // A piece is only ever lost to a hazard that it has been warned of for two seconds on end.
+  claim if @loss is some(cause) {
+    @strains[Int(cause)].warned_ticks >= 2 * ring.ticks_per_second
+  }
+
+type Strains = List<Strain> where it.size == Hazard.all.size
 
 pub fn Bench.new() -> Bench { Bench { glass: Glass.gather() } }
 
+pub fn Bench.strain(self, hazard: Hazard) -> Strain { @strains[Int(hazard)] }
+
+// The hazards that the player has to be shown.
+pub fn Bench.warnings(self) -> List<Hazard> {
+  Hazard.all.filter(hazard => @strain(hazard).is_warning())
+}
+
 pub fn Bench.apply(edit self, move: Move) {
+  // A move only sets the controls, so it takes time to shape the glass or to break it.
+  claim @glass == old @glass, @strains == old @strains, @loss == old @loss
+
+  if @loss is not none { return }
   if move is not :tool_left | :tool_right { @has_begun = true }
 
   // There's no room to work in the furnace, so these moves draw the piece out.
   if move is :puff | :pinch | :tilt_up | :tilt_down { @depth = :out }
 
   match move {
-    :heat_to_tool => @slide(:to_tool)
-    :heat_whole => @slide(:whole)
+    :heat_to_tool => @slide(if @depth is :out { :to_tool } else { :out })
+    :heat_whole => @slide(if @depth is :whole { :out } else { :whole })
     :puff => @puff_ticks = press_ticks
     :pinch => @pinch_ticks = press_ticks
     :tool_left => @tool = max(@tool - tool_step, 0)
@@ -65,9 +87,8 @@ pub fn Bench.apply(edit self, move: Move) {
   }
 }
 
-// Slides the piece in, or out if it's in already.
 fn Bench.slide(edit self, depth: Depth) {
-  @depth = if @depth is :out { depth } else { :out }
+  @depth = depth
   (@tilt, @puff_ticks, @pinch_ticks) = (:level, 0, 0)
 }
 
@@ -83,7 +104,7 @@ pub fn Bench.forces(self) -> Forces {
 
 // Lets one tick pass.
 pub fn Bench.tick(edit self) {
-  if not @has_begun { return }
+  if not @has_begun or @loss is not none { return }
 
   goal = match @depth {
     :out => furnace_distance
@@ -92,7 +113,13 @@ pub fn Bench.tick(edit self) {
   }
 
   @furnace_mouth += (goal - @furnace_mouth).clamp(-slide_per_tick, slide_per_tick)
-  @glass.tick(@forces())
+  forces = @forces()
+  @glass.tick(forces)
+  @strains = Hazard.all.map(hazard => {
+    @strain(hazard).after_tick(hazard, hazard.threat(@glass, forces))
+  })
+
+  @loss = Hazard.all.first_where(hazard => @strain(hazard).level >= hazards.breaking_strain)
   @puff_ticks = max(@puff_ticks - 1, 0)
   @pinch_ticks = max(@pinch_ticks - 1, 0)
 }

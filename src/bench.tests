@@ -51,3 +51,86 @@ test "each control stops at its ends" {
   expect after_moves([:tilt_down, :tilt_down, :tilt_up]).tilt is :level
   expect after_moves([:tilt_up, :tilt_up, :tilt_down]).tilt is :level
 }
+
+// Returns a bench that's headed for this hazard, and the move to keep making, if one is needed.
+fn courting(hazard: Hazard) -> (Bench, Move?) {
+  var bench = after_moves([:heat_whole])
+  bench.wait(5)
+  match hazard {
+    :burst => {
+      for _ in 0..100 { bench.hold(:puff) }
+      bench.reheat()
+      (bench, :puff)
+    }
+    :chill => (after_moves([:puff]), none)
+    :crush => {
+      bench.apply(:heat_whole)
+      bench.wait(30)
+      (bench, :pinch)
+    }
+    :slump => {
+      for _ in 0..80 { bench.hold(:tilt_down) }
+      bench.reheat()
+      (bench, :spin_slower)
+    }
+    :tear => {
+      for _ in 0..140 { bench.hold(:tilt_down) }
+      bench.reheat()
+      (bench, :tilt_down)
+    }
+  }
+}
+
+fn Bench.reheat(edit self) {
+  @apply(:heat_whole)
+  @wait(4)
+}
+
+fn Bench.hold(edit self, move: Move?) {
+  if move is some(held) { @apply(held) }
+  @tick()
+}
+
+test "each hazard is warned of for two seconds before it breaks the piece" {
+  hazard = each(Hazard.all)
+  (start, move) = courting(hazard)
+  var bench = start, warned = 0
+  for _ in 0..200 * ticks_per_second {
+    bench.hold(move)
+    warned = if bench.warnings().has(hazard) { warned + 1 } else { 0 }
+    if bench.loss is not none { break }
+  }
+
+  expect bench.loss == hazard and warned >= 2 * ticks_per_second
+}
+
+table remedy(hazard: Hazard) -> Move? {
+  :burst or :crush => none
+  :chill           => :heat_whole
+  :slump           => :spin_faster
+  :tear            => :tilt_up
+}
+
+test "a player who takes a second to heed a warning saves the piece" {
+  hazard = each(Hazard.all)
+  (start, move) = courting(hazard)
+  var bench = start
+  while bench.strain(hazard).warned_ticks < ticks_per_second { bench.hold(move) }
+  bench.hold(remedy(hazard))
+  if hazard is :slump { bench.hold(:spin_faster) }
+  bench.wait(7)
+  expect bench.loss is none and not bench.warnings().has(hazard)
+}
+
+test "a broken piece stays as it broke" {
+  var bench = after_moves([:puff])
+  bench.wait(200)
+  broken = copy bench
+  bench.hold(each(Move.all))
+  expect bench.loss is not none and bench == broken
+}
+
+test "heating it all, as the warning of cold says to, works from partway in too" {
+  expect after_moves([:heat_to_tool, :heat_whole]).depth is :whole
+  expect after_moves([:heat_whole, each(Move.heat_whole, :heat_to_tool)]).depth is :out
+}

@@ -53,7 +53,7 @@ pub data Forces {
   tilt: Tilt = :level,
   spin: Spin = :steady,
   // Where the tool is squeezing the glass, if it is.
-  pinch_at: Int? = none,
+  pinch_at: Size? = none,
 }
 
 // What a ring feels of the rest of the bubble.
@@ -81,6 +81,8 @@ const pipe_grip = 24 * mm
 pub fn softness(heat: Heat) -> Share {
   max(heat - setting_heat, 0) * 1000 / (furnace_heat - setting_heat)
 }
+
+pub fn Ring.is_soft(self) -> Bool { @heat > setting_heat }
 
 // Returns the ring as it is one tick later.
 pub fn Ring.after_tick(self, site: Site, forces: Forces) -> Ring {

@@ -1,0 +1,84 @@
+// The ways to lose a piece. None is sudden: strain builds up while the player is warned, and eases
+// once the cause has gone.
+import ./glass { Glass, RingIndex, ring_count }
+import ./outline { mm }
+import ./ring { Forces, degree }
+
+pub const bursting_wall = 700
+pub const cracking_heat = 350 * degree
+const falling_drop = 45 * mm
+const tearing_length = 225 * mm
+
+pub const breaking_strain = 1000
+
+// The least warning that a player gets, which is two seconds.
+pub const fair_warning = 2 * ring.ticks_per_second
+
+// `builds` and `eases` are the strain that's gained or lost in a tick.
+pub table Hazard | builds: Size | eases: Size | warning: Str                                       | obituary: Str {
+  burst          | 25           | 10          | "Paper-thin! Ease off, or it will burst."          | "It burst: the wall was too thin."
+  chill          | 6            | 50          | "Too cold! Reheat it all (F), or it will crack."   | "It got too cold, and cracked."
+  crush          | 25           | 5           | "Too stiff to pinch! Reheat it, or it will crack." | "It cracked: cold glass can't be pinched."
+  slump          | 16           | 25          | "Sagging badly! Spin faster (d), or it will fall." | "It sagged right off the pipe."
+  tear           | 16           | 25          | "Too long! Stop stretching it, or it will fall."   | "It stretched too far, and fell."
+}
+
+// Returns the ring that the hazard threatens, or none if it isn't a threat just now.
+pub fn Hazard.threat(self, piece: Glass, forces: Forces) -> RingIndex? {
+  is_pulled = forces.is_blowing or forces.tilt is :down
+  match self {
+    :burst if is_pulled or forces.spin is :fast => thinnest_soft_ring(piece)
+    :chill => coldest_ring(piece)
+    :crush => stiff_ring_at(piece, try forces.pinch_at)
+    :slump if forces.spin.sag > 0 and piece.outline().lowest() > falling_drop =>
+      first_soft_ring(piece)
+    :tear if is_pulled and piece.length() > tearing_length => first_soft_ring(piece)
+    :burst | :slump | :tear => none
+  }
+}
+
+fn thinnest_soft_ring(piece: Glass) -> RingIndex? {
+  var found: RingIndex? = none, thinnest = bursting_wall
+  for index in 0..ring_count {
+    if piece.rings[index].is_soft() and piece.wall(index) < thinnest {
+      (found, thinnest) = (index, piece.wall(index))
+    }
+  }
+
+  found
+}
+
+fn coldest_ring(piece: Glass) -> RingIndex? {
+  index = try piece.rings.find_min_by(each => each.heat)
+  if piece.rings[index].heat < cracking_heat { index } else { none }
+}
+
+fn stiff_ring_at(piece: Glass, x: Size) -> RingIndex? {
+  index = try piece.ring_at(x)
+  if piece.rings[index].is_soft() { none } else { index }
+}
+
+fn first_soft_ring(piece: Glass) -> RingIndex? { piece.rings.find_where(each => each.is_soft()) }
+
+pub type Strain {
+  pub readonly level: Size = 0,
+  // For how many ticks in a row there has been a warning.
+  pub readonly warned_ticks: Size = 0,
+  // The ring that was last threatened.
+  pub readonly spot: RingIndex = 0,
+}
+  // It takes a fair warning's time to reach the breaking strain.
+  claim @level * fair_warning <= @warned_ticks * breaking_strain
+
+pub fn Strain.new() -> Strain { Strain {} }
+
+pub fn Strain.is_warning(self) -> Bool { @level > 0 }
+
+pub fn Strain.after_tick(self, hazard: Hazard, threat: RingIndex?) -> Strain {
+  claim result.warned_ticks == if result.is_warning() { @warned_ticks + 1 } else { 0 }
+  claim if threat is none { result.level <= @level } else { result.level > @level }
+
+  level = if threat is none { @level - hazard.eases } else { @level + hazard.builds }
+  if level <= 0 { return Strain {} }
+  Strain { level, warned_ticks: @warned_ticks + 1, spot: threat else @spot }
+}
