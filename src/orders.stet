@@ -9,6 +9,8 @@ type Form = cone(near_radius: Int, far_radius: Int) | ball(radius: Int)
 // A named stretch of an outline. Where parts overlap, the widest one counts.
 pub data Part { name: Text, from: Int, to: Int, form: Form }
 
+type WallLimit = Int where 0 < it <= 10 * mm
+
 pub data Design {
   title: Text,
   customer: Text,
@@ -20,8 +22,8 @@ pub data Design {
   // How far the tip should hang below the pipe.
   droop: Int = 0,
   // The walls that the customer calls sound, in micrometres.
-  thinnest_wall: Int where it > 0 = 1000,
-  thickest_wall: Int where it > 0 = 7000,
+  thinnest_wall: WallLimit = 1000,
+  thickest_wall: WallLimit = 5000,
   // The color of the finished glass.
   tint: (u8, u8, u8),
 }
@@ -40,16 +42,16 @@ fn design_of(order: Order) -> Design {
       request: "A long neck, please, so that the fumes stay in.",
       method: "Tilt down to 140 mm and level. Tool to 95, heat (f), then puff.",
       price: 40,
-      parts: [part("neck", 0, 110, :cone(8, 13)), part("bulb", 92, 168, :ball(34))],
+      parts: [part("neck", 0, 110, :cone(8, 13)), part("bulb", 89, 168, :ball(34))],
       tint: (110, 215, 170),
     }
     :float => Design {
       title: "Net float",
       customer: "Bram the fisherman",
-      request: "Round as the moon, and stout enough for the harbor wall.",
+      request: "Round as the moon, and stout enough for the harbor.",
       method: "Heat it all (F) and puff. Reheat when it stops growing.",
       price: 25,
-      parts: [part("stub", 0, 20, :cone(8, 16)), part("ball", 10, 88, :ball(42))],
+      parts: [part("stub", 0, 25, :cone(8, 18)), part("ball", 16, 92, :ball(40))],
       thinnest_wall: 1200,
       tint: (90, 185, 235),
     }
@@ -66,9 +68,10 @@ fn design_of(order: Order) -> Design {
       title: "Weather glass",
       customer: "Captain Ferreira",
       request: "Long and slim, to hang by the mast. No belly on it.",
-      method: "Tilt down, and reheat (F) until it's 185 mm. Level, and puff a little.",
+      method: "Tilt down, and reheat (F) until it's 175 mm. Level, and puff a little.",
       price: 30,
-      parts: [part("stem", 0, 155, :cone(8, 18)), part("end", 115, 196, :ball(18))],
+      parts: [part("stem", 0, 155, :cone(7, 16)), part("end", 116, 196, :ball(17))],
+      thickest_wall: 9000,
       tint: (205, 225, 235),
     }
     :gourd => Design {
@@ -91,7 +94,7 @@ fn design_of(order: Order) -> Design {
       request: "So broad that no storm can tip it over.",
       method: "Stretch to 120 mm. Heat past 75 and puff, then reheat and spin fast.",
       price: 70,
-      parts: [part("neck", 0, 85, :cone(8, 14)), part("bowl", 72, 130, :ball(45))],
+      parts: [part("neck", 0, 85, :cone(8, 14)), part("bowl", 69, 133, :ball(43))],
       thinnest_wall: 900,
       tint: (120, 135, 245),
     }
@@ -101,7 +104,7 @@ fn design_of(order: Order) -> Design {
       request: "It must bow its head, or the gold won't run out.",
       method: "Make a small flask. Heat it all briefly, then stop the spin (a).",
       price: 80,
-      parts: [part("neck", 0, 100, :cone(8, 15)), part("bulb", 80, 152, :ball(27))],
+      parts: [part("neck", 0, 100, :cone(7, 14)), part("bulb", 74, 148, :ball(26))],
       droop: 28,
       tint: (185, 130, 235),
     }

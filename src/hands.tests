@@ -1,0 +1,93 @@
+// A player for the tests, who follows the method that each order shows, by the bench's own moves.
+import ./bench { Bench, Move }
+import ./orders { Order }
+import ./outline { mm }
+import ./ring { ticks_per_second }
+
+pub type Hands { pub bench: Bench }
+
+// Makes a move on every tick, until `is_done` or for this many seconds.
+fn Hands.hold(edit self, move: Move?, seconds: Int, is_done: fn(Bench) -> Bool) {
+  for _ in 0..seconds * ticks_per_second {
+    if is_done(@bench) { return }
+    if move is some(held) { @bench.apply(held) }
+    @bench.tick()
+  }
+}
+
+fn Hands.wait(edit self, seconds: Int) { @hold(none, seconds, _ => false) }
+
+fn Hands.place_tool(edit self, at: Int) {
+  @hold(:tool_right, 5, now => now.tool >= at * mm)
+  @hold(:tool_left, 5, now => now.tool <= at * mm)
+}
+
+fn Hands.heat(edit self, move: Move, seconds: Int) {
+  @bench.apply(move)
+  @wait(seconds)
+  @bench.apply(move)
+}
+
+fn Hands.stretch_to(edit self, length: Int) {
+  @hold(:tilt_down, 9, now => now.glass.length() >= length * mm)
+  if @bench.tilt is :down { @bench.apply(:tilt_up) }
+}
+
+fn Hands.widen_to(edit self, move: Move, width: Int) {
+  @hold(move, 6, now => 2 * now.glass.outline().widest() >= width * mm)
+}
+
+pub fn made_by_the_method(order: Order) -> Bench {
+  var hands = Hands { bench: Bench.new() }
+  match order {
+    :flask => {
+      hands.stretch_to(140)
+      hands.place_tool(96)
+      hands.heat(:heat_to_tool, 6)
+      hands.widen_to(:puff, 68)
+    }
+    :float => for _ in 0..2 {
+      hands.heat(:heat_whole, 3)
+      hands.widen_to(:puff, 80)
+    }
+    :vase => {
+      hands.stretch_to(85)
+      hands.heat(:heat_whole, 3)
+      hands.widen_to(:puff, 69)
+    }
+    :vial => {
+      for _ in 0..2 {
+        hands.heat(:heat_whole, 3)
+        hands.stretch_to(175)
+      }
+
+      hands.widen_to(:puff, 34)
+    }
+    :gourd => {
+      hands.stretch_to(90)
+      hands.heat(:heat_whole, 3)
+      hands.widen_to(:puff, 60)
+      hands.place_tool(68)
+      hands.heat(:heat_whole, 3)
+      hands.hold(:pinch, 2, _ => false)
+    }
+    :decanter => {
+      hands.stretch_to(120)
+      hands.place_tool(76)
+      hands.heat(:heat_to_tool, 5)
+      hands.widen_to(:puff, 66)
+      hands.heat(:heat_to_tool, 4)
+      hands.widen_to(:spin_faster, 86)
+    }
+    :retort => {
+      hands.stretch_to(130)
+      hands.place_tool(84)
+      hands.heat(:heat_to_tool, 5)
+      hands.widen_to(:puff, 52)
+      hands.heat(:heat_whole, 2)
+      hands.hold(:spin_slower, 9, now => now.glass.outline().lowest() >= 28 * mm)
+    }
+  }
+
+  hands.bench
+}
