@@ -48,6 +48,9 @@ fn between(from: Int, to: Int, done: Int, whole: Int) -> Int { from + (to - from
 // Rounds a length to whole millimetres, for the player to read.
 pub fn in_mm(length: Int) -> Int { (length + mm / 2) / mm }
 
+// Rounds a thickness down to a tenth of a millimetre, as in "1.4".
+pub fn in_tenths(thickness: Size) -> Text { "{thickness / mm}.{thickness % mm / 100}" }
+
 test "an outline is straight between its points, and ends at the last" {
   cone = Outline {
     points: [

@@ -1,0 +1,86 @@
+// Where a piece missed its order, in the customer's words.
+import ./glass { Glass }
+import ./orders { Design }
+import ./outline { Outline, Section, in_mm, in_tenths, mm }
+import ./verdict
+
+const max_shape_remarks = 3
+
+pub type Fault = wide | narrow | low | high | long | short | thin | thick
+
+pub data Remark {
+  fault: Fault,
+  part: Text,
+  // Where the fault is worst.
+  x: Int,
+  // How far off it is there, or for a wall, its thickness.
+  amount: Int,
+}
+
+// A run of stations that have the same fault in the same part.
+data Patch { remark: Remark, worst: Size, total: Size }
+
+// Lists the costliest misses of the outline first, and then the worst wall. What cost nothing isn't
+// mentioned.
+pub fn remarks_on(piece: Glass, design: Design) -> List<Remark> {
+  marks = verdict.judge(piece, design)
+  var found = List<Remark>()
+  if marks.shape < 100 {
+    found.extend(on_shape(piece.outline(), design).first_items(max_shape_remarks))
+  }
+
+  if marks.walls < 100 { found.push(on_walls(piece, design)) }
+  found
+}
+
+fn on_shape(made: Outline, design: Design) -> List<Remark> {
+  wanted = design.outline()
+  var patches = Map<(Fault, Text), Patch>()
+  for index, miss in verdict.misses(made, wanted) {
+    if miss == 0 { continue }
+    x = verdict.station(index)
+    (fault, amount) = fault_at(x, made, wanted)
+    part: Text = if fault is :long | :short { "piece" } else { design.part_at(x).name }
+    remark = Remark { fault, part, x, amount }
+    edit patch = patches.get_or_insert((fault, part), Patch { remark, worst: miss, total: 0 })
+    patch.total += miss
+    if miss > patch.worst { (patch.remark, patch.worst) = (remark, miss) }
+  }
+
+  patches.values().sorted_by(patch => -patch.total).map(patch => patch.remark)
+}
+
+fn fault_at(x: Int, made: Outline, wanted: Outline) -> (Fault, Int) {
+  have = made.at(x) else return (:short, wanted.length() - made.length())
+  want = wanted.at(x) else return (:long, made.length() - wanted.length())
+  (wider, lower) = (have.radius - want.radius, have.drop - want.drop)
+  if lower.abs() > wider.abs() {
+    return (if lower > 0 { :low } else { :high }, lower.abs())
+  }
+
+  (if wider > 0 { :wide } else { :narrow }, 2 * wider.abs())
+}
+
+fn on_walls(piece: Glass, design: Design) -> Remark {
+  index = verdict.flaws(piece, design).find_max_by(flaw => flaw) else panic("there are no rings")
+  (wall, x) = (piece.wall(index), piece.middle(index))
+  fault: Fault = if wall < design.thinnest_wall { :thin } else { :thick }
+  Remark { fault, part: design.part_at(x).name, x, amount: wall }
+}
+
+pub fn Remark.words(self, design: Design) -> Text {
+  off = if @amount < mm / 2 { "a hair" } else { "{in_mm(@amount)} mm" }
+  wall = "{in_tenths(if @fault is :thick { @amount.round_up(100) } else { @amount })} mm"
+  match @fault {
+    :wide => "The {@part} is {off} too wide. Pinch it, or keep it cooler as you puff."
+    :narrow => "The {@part} is {off} too narrow. Heat it there, and puff."
+    :low => "The {@part} hangs {off} too low. Keep hot glass turning."
+    :high => "The {@part} should hang {off} lower. Stop the spin while it's hot."
+    :long => "It's {off} too long. Stretch it less, or tilt up."
+    :short => "It's {off} too short. Tilt down while it's hot."
+    :thin =>
+      "The {@part}'s wall is too thin: {wall}, not {in_tenths(design.thinnest_wall)} or more."
+    :thick =>
+      "The {@part}'s wall is too thick: {wall}, not {in_tenths(design.thickest_wall)} or less."
+  }
+}
