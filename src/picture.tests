@@ -1,0 +1,43 @@
+const white = rgb(255, 255, 255)
+
+fn blank() -> Picture { Picture.new(6, 2, _ => rgb(0, 0, 0)) }
+
+fn Picture.painted(self, has_color: Bool) -> Frame {
+  var frame = Frame.new((@width, @height / 2))
+  @paint(edit frame, has_color)
+  frame
+}
+
+fn Picture.rows(self) -> List<Text> {
+  @painted(false).text().lines().map(line => "{line.trim_end()}")
+}
+
+test "a line is drawn in half blocks" {
+  var picture = blank()
+  picture.stroke(Spot { x: 0.5, y: 1.5 }, Spot { x: 3.5, y: 1.5 }, 0.0, white)
+  picture.fill_column(5, 0.0, 3.0, white, 1.0)
+  expect picture.rows() == ["▄▄▄▄ █", "     ▀"]
+}
+
+test "a line between two pixels lights each by half" {
+  var picture = blank()
+  picture.stroke(Spot { x: 0.5, y: 2.0 }, Spot { x: 5.5, y: 2.0 }, 0.0, white)
+  expect picture.painted(true).runs()[0][0].style
+    == Style { color: :rgb(0, 0, 0), background: :rgb(124, 124, 124) }
+}
+
+test "a dotted line shows only where nothing is lit" {
+  var picture = blank()
+  picture.dotted_line(Spot { x: 0.0, y: 0.0 }, Spot { x: 4.0, y: 0.0 })
+  picture.fill_column(1, 0.0, 2.0, white, 1.0)
+  expect picture.rows()[0] == "⠉█⠉⠉"
+}
+
+test "what falls outside the picture is left out" (x: i8, y: i8) {
+  var picture = blank()
+  (from, to) = (Spot { x: F64(x), y: F64(y) }, Spot { x: F64(y), y: -F64(x) })
+  picture.stroke(from, to, 2.0, white)
+  picture.dotted_line(from, to)
+  picture.fill_column(x, from.y, to.y, white, 1.0)
+  expect picture.style_at(x, y, white).color == white.color()
+}
