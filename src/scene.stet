@@ -1,0 +1,242 @@
+// The picture of the workshop. The camera follows the pipe, so when the piece slides into the
+// furnace, it's the furnace and the wall behind it that move across the screen.
+import math { tau }
+import ./bench { Bench }
+import ./glass { Glass, pipe_radius, ring_count }
+import ./outline { Outline, mm }
+import ./picture { Light, Picture, Spot, rgb, whole }
+import ./ring { Heat, Tilt, degree }
+
+// The part of the workshop that's always in view, and how much of its width is pipe.
+const view_width = 320 * mm
+const view_height = 128 * mm
+const pipe_in_view = 32 * mm
+
+// Half the height of the furnace's opening.
+const furnace_opening = 54 * mm
+
+// Walls are drawn this many times as thick as they are, or a thin one would be lost in a pixel.
+const wall_emphasis = 1.25
+
+pub const gloom = rgb(20, 18, 20)
+pub const steel = rgb(150, 155, 165)
+
+// `origin` is the end of the pipe. `scale` is in pixels to the micrometre.
+pub data Camera { origin: Spot, scale: F64, slant: F64 = 0.0 }
+
+pub fn Camera.new(columns: Size, rows: Size, tilt: Tilt) -> Camera {
+  (width, height) = (F64(columns), 2.0 * F64(rows))
+  scale = min(width / F64(view_width), height / F64(view_height))
+  slant = match tilt {
+    :up => -0.1
+    :level => 0.0
+    :down => 0.1
+  }
+
+  x = (width - F64(view_width) * scale) / 2.0 + F64(pipe_in_view) * scale
+
+  // The pipe pivots about the middle of a piece, which keeps the piece in view.
+  Camera { origin: Spot { x, y: height / 2.0 - slant * F64(90 * mm) * scale }, scale, slant }
+}
+
+// The place that's `x` along the pipe's line, and `y` below it.
+pub fn Camera.spot(self, x: Int, y: Int) -> Spot {
+  Spot { x: @origin.x + @pixels(x), y: @origin.y + @pixels(y) + @pixels(x) * @slant }
+}
+
+pub fn Camera.pixels(self, length: Int) -> F64 { F64(length) * @scale }
+
+// The distance from the pipe that a column of the screen shows.
+pub fn Camera.x_of(self, column: Int) -> Int { whole((F64(column) + 0.5 - @origin.x) / @scale) }
+
+// Rigid glass is grey or blue, and soft glass glows from red up to white.
+const glows = [
+  (400, rgb(140, 175, 205)),
+  (690, rgb(165, 140, 150)),
+  (710, rgb(200, 45, 40)),
+  (850, rgb(245, 105, 25)),
+  (1020, rgb(255, 190, 55)),
+  (1200, rgb(255, 250, 215)),
+]
+
+pub fn glow(heat: Heat) -> Light {
+  var light = glows[0].1
+  for index in 1..glows.size {
+    (from, to) = (glows[index - 1].0 * degree, glows[index].0 * degree)
+    light = light.mix(glows[index].1, F64(heat - from) / F64(to - from))
+  }
+
+  light
+}
+
+// `clock` counts ticks, and `turns` is how many times the pipe has turned.
+pub fn workshop(
+  bench: Bench,
+  camera: Camera,
+  columns: Size,
+  rows: Size,
+  clock: Int,
+  turns: F64,
+) -> Picture {
+  var picture = Picture.new(columns, rows, spot => {
+    x = (spot.x - camera.origin.x) / camera.scale - F64(bench.furnace_mouth)
+    y = (spot.y - F64(rows)) / camera.scale
+    backdrop(x / F64(mm), y / F64(mm), clock)
+  })
+
+  draw_pipe(edit picture, camera, turns, bench.forces().is_blowing)
+  if bench.loss is none {
+    lights = bench.glass.rings.map(each => glow(each.heat))
+    draw_halo(edit picture, camera, bench.glass)
+    draw_glass(edit picture, camera, bench.glass, lights, turns)
+  }
+
+  picture
+}
+
+// `x` and `y` are in millimetres from the middle of the furnace's mouth.
+fn backdrop(x: F64, y: F64, clock: Int) -> Light {
+  opening = F64(furnace_opening / mm)
+  if x < 0.0 {
+    return gloom.mix(rgb(70, 32, 18), (1.0 + x / 60.0) * (1.0 - y.abs() / 90.0).clamp(0.0, 1.0))
+  }
+
+  if y.abs() > opening { return brick(x, y) }
+
+  time = F64(clock / 2)
+  flame_height = 15.0 + 6.0 * (x / 7.0 + time * 0.9).sin() + 5.0 * (x / 3.1 - time * 1.3).sin()
+  flame = 1.0 - (opening - y) / flame_height
+  rgb(68, 20, 10).mix(rgb(235, 95, 15), flame * 1.5).mix(rgb(255, 215, 90), flame * 2.0 - 1.0)
+}
+
+fn brick(x: F64, y: F64) -> Light {
+  course = whole(y.abs() / 9.0)
+  shade = (whole(x / 22.0 + F64(course) / 2.0) * 2 + course) % 3
+  rgb(125, 62, 42).mix(rgb(165, 95, 62), F64(shade) / 2.0)
+}
+
+fn draw_pipe(edit picture: Picture, camera: Camera, turns: F64, is_blowing: Bool) {
+  radius = camera.pixels(pipe_radius) * 0.8
+  for column in 0..whole(camera.origin.x + 0.5) {
+    x = camera.x_of(column)
+    y = camera.spot(x, 0).y
+
+    // The stripes run like a barber's pole, to show how fast the pipe is turning.
+    stripe = (tau * (F64(x) / F64(28 * mm) - turns)).sin()
+    picture.fill_column(
+      column,
+      y - radius,
+      y + radius,
+      rgb(85, 88, 98).mix(steel, stripe + 0.6),
+      1.0,
+    )
+    if is_blowing {
+      picture.fill_column(column, y - radius / 2.0, y + radius / 2.0, rgb(190, 235, 255), 1.0)
+    }
+  }
+}
+
+fn draw_halo(edit picture: Picture, camera: Camera, piece: Glass) {
+  shape = piece.outline()
+  for index, each in piece.rings {
+    if not each.is_soft() { continue }
+    point = shape.points[index + 1]
+    middle = camera.spot(point.x, point.section.drop)
+    opacity = F64(ring.softness(each.heat)) * F64(each.length) / 1.5e8
+    picture.stroke(
+      middle,
+      middle,
+      camera.pixels(each.radius),
+      rgb(200, 80, 20),
+      opacity,
+      camera.pixels(16 * mm),
+    )
+  }
+}
+
+// Draws the piece cut open, with each ring in its own light.
+pub fn draw_glass(
+  edit picture: Picture,
+  camera: Camera,
+  piece: Glass,
+  lights: [Light],
+  turns: F64,
+) {
+  shape = piece.outline()
+  for column in 0..picture.width {
+    x = camera.x_of(column)
+    section = shape.at(x) else continue
+    light = lights[piece.ring_at(x) else panic("the outline is longer than the glass")]
+    (y, radius) = (camera.spot(x, section.drop).y, camera.pixels(section.radius))
+    picture.fill_column(column, y - radius, y + radius, gloom.mix(light, 0.22), 0.9)
+
+    // A streak on the far wall goes round with the pipe.
+    streak = y + radius * 0.8 * (tau * (turns % 0.5)).cos()
+    picture.fill_column(column, streak - 0.6, streak + 0.6, gloom.mix(light, 0.36), 1.0)
+  }
+
+  for side in [-1, 1] {
+    line = wall_line(camera, piece, side)
+    for index in 0..=ring_count {
+      nearest = min(index, ring_count - 1)
+      radius = max(wall_pixels(camera, piece.wall(nearest)) / 2.0 - 0.5, -0.1)
+      picture.stroke(line[index], line[index + 1], radius, lights[nearest])
+    }
+  }
+}
+
+fn wall_pixels(camera: Camera, wall: Size) -> F64 { camera.pixels(wall) * wall_emphasis }
+
+// The middle of the upper (-1) or lower (1) wall, which lies just inside the outline.
+fn wall_line(camera: Camera, piece: Glass, side: Int) -> List<Spot> {
+  edge = edge_of(camera, piece.outline(), side)
+  List.filled_by(edge.size, index => {
+    (before, after) = (edge[max(index - 1, 0)], edge[min(index + 1, edge.size - 1)])
+    (across, down) = if index == edge.size - 1 {
+      (0.0, F64(-side))
+    } else {
+      (after.x - before.x, after.y - before.y)
+    }
+
+    wall = piece.wall((index - 1).clamp(0, ring_count - 1))
+    inset = wall_pixels(camera, wall) / 2.0 * F64(side) / (across * across + down * down).sqrt()
+    Spot { x: edge[index].x + down * inset, y: edge[index].y - across * inset }
+  })
+}
+
+fn edge_of(camera: Camera, shape: Outline, side: Int) -> List<Spot> {
+  shape.points.map(point => camera.spot(point.x, point.section.drop + side * point.section.radius))
+}
+
+// Draws the faint outline of an order.
+pub fn draw_order(edit picture: Picture, camera: Camera, shape: Outline) {
+  for side in [-1, 1] {
+    edge = edge_of(camera, shape, side)
+    for index in 1..edge.size { picture.dotted_line(edge[index - 1], edge[index]) }
+  }
+}
+
+// Draws a broken piece `age` ticks after it broke. Its shards fly apart and land on the floor.
+pub fn draw_shards(edit picture: Picture, camera: Camera, piece: Glass, age: Int) {
+  floor = F64(picture.height) - 0.8
+  for side in [-1, 1] {
+    edge = edge_of(camera, piece.outline(), side)
+    for index in 0..ring_count by 2 {
+      scatter = F64((index * 37 + side * 11 + 50) % 23) / 11.0 - 1.0
+      time = F64(min(age, 60))
+      across = camera.pixels(3 * mm) * scatter * min(time, 12.0)
+      down = camera.pixels(2 * mm) * (F64(side) * time + time * time * (0.25 + scatter / 15.0))
+      ends = [edge[index], edge[index + 1]].map(end => Spot {
+        x: end.x + across,
+        y: min(end.y + down, floor),
+      })
+
+      picture.stroke(
+        ends[0],
+        ends[1],
+        0.0,
+        glow(piece.rings[index].heat).mix(glows[0].1, time / 60.0),
+      )
+    }
+  }
+}
