@@ -1,3 +1,4 @@
+import ./hands { courting }
 import ./ring { ticks_per_second }
 
 fn Bench.wait(edit self, seconds: Int) {
@@ -50,40 +51,6 @@ test "each control stops at its ends" {
   expect after_moves([Move.spin_faster; 9]).spin is :fast
   expect after_moves([:tilt_down, :tilt_down, :tilt_up]).tilt is :level
   expect after_moves([:tilt_up, :tilt_up, :tilt_down]).tilt is :level
-}
-
-// Returns a bench that's headed for this hazard, and the move to keep making, if one is needed.
-fn courting(hazard: Hazard) -> (Bench, Move?) {
-  var bench = after_moves([:heat_whole])
-  bench.wait(5)
-  match hazard {
-    :burst => {
-      for _ in 0..100 { bench.hold(:puff) }
-      bench.reheat()
-      (bench, :puff)
-    }
-    :chill => (after_moves([:puff]), none)
-    :crush => {
-      bench.apply(:heat_whole)
-      bench.wait(30)
-      (bench, :pinch)
-    }
-    :slump => {
-      for _ in 0..80 { bench.hold(:tilt_down) }
-      bench.reheat()
-      (bench, :spin_slower)
-    }
-    :tear => {
-      for _ in 0..140 { bench.hold(:tilt_down) }
-      bench.reheat()
-      (bench, :tilt_down)
-    }
-  }
-}
-
-fn Bench.reheat(edit self) {
-  @apply(:heat_whole)
-  @wait(4)
 }
 
 fn Bench.hold(edit self, move: Move?) {

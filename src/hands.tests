@@ -1,5 +1,6 @@
-// A player for the tests, who follows the method that each order shows, by the bench's own moves.
+// A player for the tests, who works the glass by the bench's own moves.
 import ./bench { Bench, Move }
+import ./hazards { Hazard }
 import ./orders { Order }
 import ./outline { mm }
 import ./ring { ticks_per_second }
@@ -37,6 +38,7 @@ fn Hands.widen_to(edit self, move: Move, width: Int) {
   @hold(move, 6, now => 2 * now.glass.outline().widest() >= width * mm)
 }
 
+// Follows the method that the order shows.
 pub fn made_by_the_method(order: Order) -> Bench {
   var hands = Hands { bench: Bench.new() }
   match order {
@@ -90,4 +92,27 @@ pub fn made_by_the_method(order: Order) -> Bench {
   }
 
   hands.bench
+}
+
+// Returns a bench that's headed for this hazard, and the move to keep making, if one is needed.
+pub fn courting(hazard: Hazard) -> (Bench, Move?) {
+  move: Move? = match hazard {
+    :burst => :puff
+    :chill => none
+    :crush => :pinch
+    :slump => :spin_slower
+    :tear => :tilt_down
+  }
+
+  var hands = Hands { bench: Bench.new() }
+  hands.heat(:heat_whole, 5)
+  match hazard {
+    :burst => hands.hold(:puff, 5, _ => false)
+    :chill | :crush => hands.wait(30)
+    :slump => hands.stretch_to(150)
+    :tear => hands.stretch_to(190)
+  }
+
+  if hazard is :burst | :slump | :tear { hands.heat(:heat_whole, 4) }
+  (hands.bench, move)
 }

@@ -17,9 +17,11 @@ const time_to_stop = 5s
 
 // Takes over the terminal, runs the view until it ends, and then puts the terminal back.
 fn run_on_screen(edit app: App) -> ui.Ending {
+  has_color = terminal.palette(:output) is not :plain | :no_color
+  options = ui.Options { uses_mouse: false }
   (ending, received) = terminal.full_screen(time_to_stop, screen => with ScreenIo = screen.io() {
-    ui.run(edit app, (edit draft, edit provider) => with ui.View = edit provider {
-      view.show(edit draft)
+    ui.run(edit app, options, (edit draft, edit provider) => with ui.View = edit provider {
+      view.show(edit draft, has_color)
     })
   })
 
@@ -30,7 +32,7 @@ fn run_on_screen(edit app: App) -> ui.Ending {
 
 fn main() -> u8 {
   _ = cli.read<Options>("glassblower") catch e { return cli.report(e) }
-  var app = App.new()
+  var app = App {}
   ending = run_on_screen(edit app) catch e {
     return io.report(1, "glassblower: can't use the terminal: {e}")
   }

@@ -1,12 +1,34 @@
-// What the screen shows, and what each key does.
+// What every screen shares: the heading, the way out, and the room that it needs.
 import extra/term_ui as ui
 import ./app { App }
-import ./outline { in_mm }
+import ./ink { plain, strong, tinted }
+import ./workshop
+
+const min_columns = 80
+const min_rows = 20
 
 // This runs again after every key or timer, so change the state only inside a handler, such as
 // `if ui.is_pressed(…)` or `if ui.every(…)`.
-pub fn show(edit app: App) {
-  ui.label("The glass is {in_mm(app.glass.length())} mm long.")
-  if ui.is_pressed(:char('q'), help: "quit") { ui.quit() }
-  ui.key_help()
+pub fn show(edit app: App, has_color: Bool) {
+  if ui.is_pressed(:char('q')) { ui.quit() }
+  ui.with_size((columns, rows) => ui.column(height: :fill, style: ink.page, () => {
+    // A warning might not fit on a smaller screen, so the glass waits.
+    if columns < min_columns or rows < min_rows {
+      return ui.text(
+        "Paused. Make the window at least {min_columns} by {min_rows}, or press q to quit."
+      )
+    }
+
+    heading(app)
+    workshop.show(edit app, has_color)
+  }))
+}
+
+fn heading(app: App) {
+  design = app.order.design()
+  ui.styled_text(
+    [strong(design.title, ink.gold), plain(" for {design.customer}, {design.price} crowns")],
+    wraps: false,
+  )
+  ui.styled_text([tinted("“{design.request}”", ink.grey)], wraps: false)
 }

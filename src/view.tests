@@ -1,11 +1,107 @@
 // A Session runs the view with no terminal.
+import extra/tui { Frame }
+import ./hands
+import ./hazards { Hazard }
 
-// Returns the text on the screen after these keys are typed.
-fn screen_after(keys: Str) -> Text {
-  var app = App.new(), session = ui.Session.new((40, 10))
-  session.send_keys(keys)
-  frame = session.render((edit provider) => with ui.View = edit provider { show(edit app) })
-  frame.text()
+const down = "\x1b[B"
+const right = "\x1b[C"
+const backspace = "\x7f"
+const tick = 50ms
+
+type Game { app: App, session: ui.Session }
+
+fn Game.new(size: (Int, Int) = (80, 24)) -> Game {
+  var game = Game { app: App {}, session: ui.Session.new(size) }
+  _ = game.screen()
+  game
 }
 
-test "the screen shows the lump" { expect screen_after("").contains("57 mm long") }
+fn Game.frame(edit self) -> Frame {
+  @session.render((edit provider) => with ui.View = edit provider { show(edit @app, true) })
+}
+
+fn Game.screen(edit self) -> Text { @frame().text() }
+
+fn Game.press(edit self, keys: Str) -> Text {
+  @session.send_keys(keys)
+  @screen()
+}
+
+// Lets time pass, with these keys held down.
+fn Game.hold(edit self, keys: Str, ticks: Int) -> Text {
+  for _ in 1..ticks {
+    @session.advance(tick)
+    _ = @press(keys)
+  }
+
+  @session.advance(tick)
+  @press(keys)
+}
+
+test "the first customer wants a flask, and its outline waits around the lump" {
+  var game = Game.new()
+  screen = game.screen()
+  expect screen.contains("Long-necked flask for Odile") and not screen.contains("…")
+  expect screen.contains("Length 57 mm (wants 168)") and screen.contains("1050° soft")
+  expect screen.chars.list().count(char => char is '⠁'..='⣿') > 50
+}
+
+test "the keys work the glass in real time" {
+  var game = Game.new()
+  expect game.press(down + right + "d").contains("Spin ●●● fast   Pipe down")
+  expect game.press("a").contains("Tool 32 mm")
+  expect game.hold("", 20).contains("Length 71 mm")
+  expect game.press("f").contains("Pipe in the furnace")
+}
+
+test "the order can be changed only before the work begins" {
+  var game = Game.new()
+  expect game.press("n").contains("Net float")
+  expect game.press(" n").contains("Net float")
+  expect game.press(backspace + "n").contains("Pear vase")
+}
+
+// Works the glass off screen, since drawing takes much longer.
+fn Game.skip_to_warning(edit self, hazard: Hazard) {
+  (start, move) = hands.courting(hazard)
+  @app.bench = start
+  while not @app.bench.warnings().has(hazard) {
+    if move is some(held) { @app.bench.apply(held) }
+    @app.bench.tick()
+  }
+}
+
+table key_for(hazard: Hazard) -> Str {
+  :burst                    => " "
+  :crush                    => "p"
+  :chill or :slump or :tear => ""
+}
+
+test "every frame of the two seconds before a piece breaks shows the warning" {
+  hazard = each(Hazard.all)
+  var game = Game.new((80, 20)), warned = 0
+  game.skip_to_warning(hazard)
+  var screen = game.press(key_for(hazard))
+  while game.app.bench.loss is none {
+    expect screen.contains(hazard.warning)
+    warned += 1
+    screen = game.hold(key_for(hazard), 1)
+  }
+
+  expect warned + 1 >= 2s / tick and screen.contains(hazard.obituary)
+  expect game.press(backspace).contains("Length 57 mm")
+}
+
+test "the glass waits while the window is too small to show a warning" {
+  var game = Game.new()
+  _ = game.hold(" ", 2)
+  before = copy game.app.bench
+  game.session.resize(each((79, 24), (80, 19)))
+  _ = game.screen()
+  expect game.hold(" ", 5).contains("Paused") and game.app.bench == before
+}
+
+test "a screen of any size can be drawn" (columns: u8, rows: u8) {
+  var game = Game.new((Int(columns), Int(rows) / 3))
+  _ = game.hold("F", 1)
+}

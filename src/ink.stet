@@ -1,0 +1,32 @@
+// The styles of the game's text. Every screen is dark, whatever the terminal's own colors are.
+import extra/tui { Run, Style }
+import ./picture { Light, rgb }
+import ./scene
+
+pub const page = Style { color: rgb(220, 212, 200).color(), background: scene.gloom.color() }
+
+pub const grey = rgb(145, 140, 140)
+pub const gold = rgb(255, 205, 95)
+pub const green = rgb(120, 205, 130)
+pub const blue = rgb(130, 190, 205)
+pub const red = rgb(255, 85, 70)
+
+pub fn plain(text: Str) -> Run { Run { text, style: page } }
+
+pub fn tinted(text: Str, light: Light) -> Run {
+  Run { text, style: Style { ..page, color: light.color() } }
+}
+
+pub fn strong(text: Str, light: Light) -> Run {
+  Run { text, style: Style { ..page, color: light.color(), bold: true } }
+}
+
+// A row that lists keys, and what each one does.
+pub fn keys(pairs: [(Str, Str)]) -> List<Run> {
+  var runs = List<Run>()
+  for (key, meaning) in pairs {
+    runs.extend([strong(key, gold), tinted(" {meaning}   ", grey)])
+  }
+
+  runs
+}

@@ -1,0 +1,185 @@
+// The screen on which the glass is worked, and its keys.
+import extra/term_ui as ui
+import extra/tui { Frame, Key, Run, Style }
+import ./app { App }
+import ./bench { Bench, Move }
+import ./hazards { Hazard }
+import ./ink { plain, strong, tinted }
+import ./orders { Design }
+import ./outline { Section, in_mm, in_tenths, mm }
+import ./picture { Light, Picture, rgb, whole }
+import ./ring { degree }
+import ./scene { Camera }
+
+const moves: List<(Key, Move)> = [
+  (:char('f'), :heat_to_tool),
+  (:char('F'), :heat_whole),
+  (:char(' '), :puff),
+  (:char('p'), :pinch),
+  (:left, :tool_left),
+  (:right, :tool_right),
+  (:up, :tilt_up),
+  (:down, :tilt_down),
+  (:char('a'), :spin_slower),
+  (:char('d'), :spin_faster),
+]
+
+// Time passes only while this screen is shown, so a warning can't run out behind another.
+pub fn show(edit app: App, has_color: Bool) {
+  if ui.every("tick", 1s / ring.ticks_per_second) { app.tick() }
+  for (key, move) in moves {
+    if ui.is_pressed(key) { app.bench.apply(move) }
+  }
+
+  is_working = app.bench.has_begun and app.bench.loss is none
+  if not is_working and ui.is_pressed(:char('n')) { app.begin(app.order.next()) }
+  if ui.is_pressed(:backspace) { app.begin(app.order) }
+
+  design = app.order.design()
+  ui.canvas((edit frame) => draw_stage(edit frame, app, has_color))
+  ui.styled_text(tool_readout(app.bench, design), wraps: false)
+  ui.styled_text(pipe_readout(app.bench, design), wraps: false)
+  ui.styled_text([tinted(design.method, ink.blue)], wraps: false)
+  ui.styled_text(
+    ink.keys([
+      ("f", "heat to tool"),
+      ("F", "heat all"),
+      ("Space", "puff"),
+      ("←→", "tool"),
+      ("p", "pinch"),
+      ("↑↓", "tilt"),
+    ]),
+    wraps: false,
+  )
+  next = if is_working { ("Backspace", "start over") } else { ("n", "next order") }
+  ui.styled_text(ink.keys([("a d", "spin"), next, ("q", "quit")]), wraps: false)
+}
+
+// The last row is the gauge of the walls, which lines up with the picture above it.
+fn draw_stage(edit frame: Frame, app: App, has_color: Bool) {
+  (bench, rows) = (app.bench, frame.rows - 1)
+  camera = Camera.new(frame.columns, rows, bench.tilt)
+  var picture = scene.workshop(bench, camera, frame.columns, rows, app.clock, app.turns)
+  scene.draw_order(edit picture, camera, app.order.design().outline())
+  if bench.loss is not none {
+    scene.draw_shards(edit picture, camera, bench.glass, app.broken_for)
+  }
+
+  picture.paint(edit frame, has_color)
+  frame.put(0, rows, " ".repeat(frame.columns), ink.page)
+
+  if bench.loss is some(cause) {
+    banner(edit frame, 1, cause.obituary, alarm)
+    banner(edit frame, 2, "Press Backspace for a fresh lump.", ink.page)
+    return
+  }
+
+  draw_tool(edit frame, picture, camera, bench)
+  draw_wall_gauge(edit frame, camera, bench, app.order.design())
+  if not bench.has_begun {
+    banner(edit frame, 0, "The glass will wait for your first move.", ink.page)
+  }
+
+  draw_warnings(edit frame, camera, bench)
+}
+
+const alarm = Style {
+  color: rgb(255, 255, 255).color(),
+  background: rgb(175, 25, 20).color(),
+  bold: true,
+}
+
+fn banner(edit frame: Frame, row: Int, text: Str, style: Style) {
+  frame.put((frame.columns - tui.display_width(text)) / 2 - 1, row, " {text} ", style)
+}
+
+// Each warning has a row of its own, with a fuse that shows how near the piece is to breaking.
+fn draw_warnings(edit frame: Frame, camera: Camera, bench: Bench) {
+  points = bench.glass.outline().points
+  for hazard in bench.warnings() {
+    point = points[bench.strain(hazard).spot + 1]
+    spot = camera.spot(point.x, point.section.drop + point.section.radius)
+    frame.put(whole(spot.x), whole(spot.y / 2.0), "!", alarm)
+  }
+
+  for row, hazard in bench.warnings() {
+    burnt = (bench.strain(hazard).level * 10).ceil_div(hazards.breaking_strain)
+    banner(edit frame, row, "{hazard.warning} {"█".repeat(burnt)}{"░".repeat(10 - burnt)}", alarm)
+  }
+}
+
+// The tool's two jaws stand off from the glass, and close on it in a pinch.
+fn draw_tool(edit frame: Frame, picture: Picture, camera: Camera, bench: Bench) {
+  section = bench.glass.outline().at(bench.tool) else Section { radius: 0 }
+  gap = if bench.forces().pinch_at is none { 12 * mm } else { 2 * mm }
+  for (side, tip) in [(-1, "▼"), (1, "▲")] {
+    spot = camera.spot(bench.tool, section.drop + side * (section.radius + gap))
+    for step, glyph in [tip, "│"] {
+      (column, row) = (whole(spot.x), whole(spot.y / 2.0) + side * step)
+      if row < picture.height / 2 {
+        frame.put(column, row, glyph, picture.style_at(column, row, rgb(235, 240, 250)))
+      }
+    }
+  }
+}
+
+const bars = ["▁", "▂", "▃", "▄", "▅", "▆", "▇", "█"]
+
+fn draw_wall_gauge(edit frame: Frame, camera: Camera, bench: Bench, design: Design) {
+  row = frame.rows - 1
+  frame.put_row(whole(camera.origin.x) - 6, row, [tinted("walls", ink.grey)])
+  for column in whole(camera.origin.x + 0.5)..frame.columns {
+    index = bench.glass.ring_at(max(camera.x_of(column), 0)) else break
+    wall = bench.glass.wall(index)
+    frame.put_row(column, row, [
+      tinted(bars[min(wall / 700, bars.size - 1)], wall_light(wall, design)),
+    ])
+  }
+}
+
+fn wall_light(wall: Size, design: Design) -> Light {
+  if wall < hazards.bursting_wall { return ink.red }
+  if wall < design.thinnest_wall { return ink.gold }
+  if wall > design.thickest_wall { ink.grey } else { ink.green }
+}
+
+fn tool_readout(bench: Bench, design: Design) -> List<Run> {
+  place = plain("Tool {in_mm(bench.tool)} mm: ")
+  index = bench.glass.ring_at(bench.tool) else return [place, tinted("past the tip", ink.grey)]
+  (heat, wall) = (bench.glass.rings[index].heat, bench.glass.wall(index))
+  [
+    place,
+    strong(
+      "{heat / degree}° {if bench.glass.rings[index].is_soft() { "soft" } else { "rigid" }}",
+      scene.glow(heat),
+    ),
+    plain("   width {width_at(bench.glass.outline(), bench.tool)}"),
+    tinted(" (wants {width_at(design.outline(), bench.tool)})", ink.blue),
+    plain("   wall "),
+    tinted(in_tenths(wall), wall_light(wall, design)),
+    tinted(
+      " (wants {in_tenths(design.thinnest_wall)}–{in_tenths(design.thickest_wall)})",
+      ink.blue,
+    ),
+  ]
+}
+
+fn width_at(shape: outline.Outline, x: Size) -> Int { in_mm(2 * (shape.at(x)?.radius else 0)) }
+
+fn pipe_readout(bench: Bench, design: Design) -> List<Run> {
+  dial = "●".repeat(Int(bench.spin)) + "○".repeat(ring.Spin.all.size - 1 - Int(bench.spin))
+  stance = if bench.depth is :out { bench.tilt.name } else { "in the furnace" }
+  [
+    plain("Length {in_mm(bench.glass.length())} mm"),
+    tinted(" (wants {in_mm(design.outline().length())})", ink.blue),
+    plain("   Spin "),
+    setting("{dial} {bench.spin.name}", bench.spin is :steady),
+    plain("   Pipe "),
+    setting(stance, bench.depth is :out and bench.tilt is :level),
+  ]
+}
+
+// A setting stands out while it's changing the glass.
+fn setting(text: Str, is_at_rest: Bool) -> Run {
+  if is_at_rest { plain(text) } else { strong(text, ink.gold) }
+}
