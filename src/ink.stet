@@ -1,4 +1,5 @@
 // The styles of the game's text. Every screen is dark, whatever the terminal's own colors are.
+import extra/term_ui as ui
 import extra/tui { Run, Style }
 import ./picture { Light, rgb }
 import ./scene
@@ -20,6 +21,8 @@ pub fn tinted(text: Str, light: Light) -> Run {
 pub fn strong(text: Str, light: Light) -> Run {
   Run { text, style: Style { ..page, color: light.color(), bold: true } }
 }
+
+pub fn line(take runs: List<Run>) { ui.styled_text(runs, wraps: false) }
 
 // A row that lists keys, and what each one does.
 pub fn keys(pairs: [(Str, Str)]) -> List<Run> {

@@ -1,8 +1,9 @@
 // The picture of the workshop. The camera follows the pipe, so when the piece slides into the
-// furnace, it's the furnace and the wall behind it that move across the screen.
+// furnace, it's the furnace that moves across the screen.
 import math { tau }
 import ./bench { Bench }
 import ./glass { Glass, pipe_radius, ring_count }
+import ./orders { Design }
 import ./outline { Outline, mm }
 import ./picture { Light, Picture, Spot, rgb, whole }
 import ./ring { Heat, Tilt, degree }
@@ -68,6 +69,8 @@ pub fn glow(heat: Heat) -> Light {
 
   light
 }
+
+pub fn tint(design: Design) -> Light { rgb(design.tint.0, design.tint.1, design.tint.2) }
 
 // `clock` counts ticks, and `turns` is how many times the pipe has turned.
 pub fn workshop(

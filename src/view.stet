@@ -1,6 +1,7 @@
 // What every screen shares: the heading, the way out, and the room that it needs.
 import extra/term_ui as ui
 import ./app { App }
+import ./counter
 import ./ink { plain, strong, tinted }
 import ./workshop
 
@@ -20,15 +21,14 @@ pub fn show(edit app: App, has_color: Bool) {
     }
 
     heading(app)
-    workshop.show(edit app, has_color)
+    match app.sale {
+      some(sale) => counter.show(edit app, sale, has_color)
+      none => workshop.show(edit app, has_color)
+    }
   }))
 }
 
 fn heading(app: App) {
   design = app.order.design()
-  ui.styled_text(
-    [strong(design.title, ink.gold), plain(" for {design.customer}, {design.price} crowns")],
-    wraps: false,
-  )
-  ui.styled_text([tinted("“{design.request}”", ink.grey)], wraps: false)
+  ink.line([strong(design.title, ink.gold), plain(" for {design.customer}, {design.price} crowns")])
 }

@@ -2,6 +2,7 @@
 import extra/tui { Frame }
 import ./hands
 import ./hazards { Hazard }
+import ./orders { Order }
 
 const down = "\x1b[B"
 const right = "\x1b[C"
@@ -104,4 +105,44 @@ test "the glass waits while the window is too small to show a warning" {
 test "a screen of any size can be drawn" (columns: u8, rows: u8) {
   var game = Game.new((Int(columns), Int(rows) / 3))
   _ = game.hold("F", 1)
+}
+
+fn Game.make(edit self, order: Order) {
+  @app.begin(order)
+  @app.bench = hands.made_by_the_method(order)
+}
+
+test "cracking a piece off gets it paid for, and then the next customer comes" {
+  var game = Game.new()
+  game.make(:flask)
+  expect game.press("\r\r\r").contains("Paid 36 of 40 crowns   Outline 92%   Walls 100%")
+  expect game.press("n").contains("Net float") and game.app.bench == App {}.bench
+}
+
+test "each remark's number is on the picture as well as in the list" {
+  var game = Game.new(each((80, 20), (120, 40)))
+  game.make(each(Order.all))
+  game.app.order = :gourd
+  screen = game.press("\r")
+  sale = game.app.sale else panic("it wasn't sold")
+  for index, remark in sale.remarks {
+    expect screen.contains("{index + 1} {remark.words(Order.gourd.design())}")
+    expect screen.contains("▼{index + 1}") or screen.contains("▲{index + 1}")
+  }
+}
+
+test "neither an untouched lump nor a broken piece can be sold" {
+  var game = Game.new()
+  expect not game.press("\r").contains("Paid")
+  game.skip_to_warning(:chill)
+  while game.app.bench.loss is none { game.app.tick() }
+  expect not game.press("\r").contains("Paid")
+}
+
+test "a sold piece no longer cools or cracks" {
+  var game = Game.new()
+  game.make(:flask)
+  _ = game.press("\r")
+  sold = copy game.app.bench
+  expect game.hold(" ", 5).contains("Paid") and game.app.bench == sold
 }

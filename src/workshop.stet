@@ -31,28 +31,33 @@ pub fn show(edit app: App, has_color: Bool) {
     if ui.is_pressed(key) { app.bench.apply(move) }
   }
 
-  is_working = app.bench.has_begun and app.bench.loss is none
-  if not is_working and ui.is_pressed(:char('n')) { app.begin(app.order.next()) }
+  if ui.is_pressed(:enter) { app.crack_off() }
+  if not app.is_working() and ui.is_pressed(:char('n')) { app.begin(app.order.next()) }
   if ui.is_pressed(:backspace) { app.begin(app.order) }
 
   design = app.order.design()
+  ink.line([tinted("“{design.request}”", ink.grey)])
   ui.canvas((edit frame) => draw_stage(edit frame, app, has_color))
-  ui.styled_text(tool_readout(app.bench, design), wraps: false)
-  ui.styled_text(pipe_readout(app.bench, design), wraps: false)
-  ui.styled_text([tinted(design.method, ink.blue)], wraps: false)
-  ui.styled_text(
-    ink.keys([
-      ("f", "heat to tool"),
-      ("F", "heat all"),
-      ("Space", "puff"),
-      ("←→", "tool"),
-      ("p", "pinch"),
-      ("↑↓", "tilt"),
-    ]),
-    wraps: false,
-  )
-  next = if is_working { ("Backspace", "start over") } else { ("n", "next order") }
-  ui.styled_text(ink.keys([("a d", "spin"), next, ("q", "quit")]), wraps: false)
+  ink.line(tool_readout(app.bench, design))
+  ink.line(pipe_readout(app.bench, design))
+  ink.line([tinted(design.method, ink.blue)])
+  ink.line(ink.keys([
+    ("f", "heat to tool"),
+    ("F", "heat all"),
+    ("Space", "puff"),
+    ("←→", "tool"),
+    ("p", "pinch"),
+    ("↑↓", "tilt"),
+  ]))
+  ink.line(ink.keys([("a d", "spin")]) + ways_on(app) + ink.keys([("q", "quit")]))
+}
+
+fn ways_on(app: App) -> List<Run> {
+  if app.is_working() {
+    return ink.keys([("Enter", "crack it off"), ("Backspace", "start over")])
+  }
+
+  ink.keys([("n", "next order")])
 }
 
 // The last row is the gauge of the walls, which lines up with the picture above it.
