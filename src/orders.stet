@@ -2,6 +2,9 @@
 import ./glass { pipe_radius }
 import ./outline { Outline, Point, Section, mm }
 
+pub const max_price = 1000
+
+// These names are saved on the shelf.
 pub type Order = flask | float | vase | vial | gourd | decanter | retort
 
 type Form = cone(near_radius: Int, far_radius: Int) | ball(radius: Int)
@@ -17,7 +20,7 @@ pub data Design {
   request: Text,
   // A way to make it, which is shown at the bench.
   method: Text,
-  price: Int where 0 < it <= 1000,
+  price: Int where 0 < it <= max_price,
   parts: List<Part>,
   // How far the tip should hang below the pipe.
   droop: Int = 0,

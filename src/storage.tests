@@ -1,0 +1,41 @@
+import sim
+import system { FakeDisk, FakeLog }
+import tasks
+import ./glass { Glass }
+
+const home: Path = "glassblower"
+
+with Fs, Disk, FileInfo, FileControl = FakeDisk.new(), Log = FakeLog.new()
+
+fn piece(id: Str) -> Piece {
+  Piece { id, order: :vase, outline: Glass.gather().outline(), shape: 50, walls: 60, pay: 10 }
+}
+
+test "the shelf is empty at first, and then reads back as it was saved" {
+  expect load(home).pieces.is_empty()
+  _ = add(home, [piece("a"), piece("b")])
+  expect load(home).pieces == [piece("a"), piece("b")] and load(home).purse() == 20
+}
+
+test "games that save at the same time keep each other's pieces" {
+  simulate(only: [], () => {
+    _ = tasks.map(["a", "b", "c"], id => add(home, [piece(id)]).has(id))
+  })
+
+  expect load(home).pieces.map(each => each.id).sorted() == ["a", "b", "c"]
+}
+
+test "through crashes and disk faults, no piece is lost or paid for twice" {
+  _ = add(home, [piece("old")])
+  simulate(() => sim.with_crashes(() => {
+    _ = add(home, [piece("new")]) catch _ { return }
+    Log.line("saved")
+  }))
+
+  Disk.restart(Sim.below(9))
+  expect load(home).has("old")
+  if Log.lines.has("saved") { expect load(home).has("new") }
+
+  // The game tries again whenever it isn't sure.
+  expect add(home, [piece("new")]).pieces == [piece("old"), piece("new")]
+}
