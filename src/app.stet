@@ -3,6 +3,7 @@ import ./bench { Bench }
 import ./orders { Order }
 import ./remarks { Remark }
 import ./ring { Spin }
+import ./shelf { Piece, Shelf }
 import ./verdict { Verdict }
 
 pub data Sale { verdict: Verdict, remarks: List<Remark> }
@@ -12,11 +13,22 @@ pub data App {
   bench: Bench = Bench.new(),
   // This is set once the piece has been cracked off.
   sale: Sale? = none,
+  // The whole state is copied for each event, so the shelf, which grows, is shared.
+  shelf: Frozen<Shelf> = Frozen.of(Shelf.new()),
+  // The pieces on the shelf that aren't yet in its file, and why not, if a save has failed.
+  unsaved: List<Piece> = [],
+  save_problem: Text? = none,
   // These only drive the animation: the ticks so far, the pipe's turns, and the ticks since the
   // piece broke.
   clock: Size = 0,
   turns: F64 = 0.0,
   broken_for: Size = 0,
+}
+
+// A visit begins with the customer after the last one who was served.
+pub fn App.new(take saved: Shelf) -> App {
+  order: Order = if saved.pieces.last() is some(piece) { piece.order.next() } else { :flask }
+  App { order, shelf: Frozen.of(saved) }
 }
 
 table turns_per_tick(spin: Spin) -> F64 {
@@ -41,9 +53,25 @@ pub fn App.begin(edit self, order: Order) {
 // Whether there's a piece on the pipe that has been worked, and isn't broken or sold.
 pub fn App.is_working(self) -> Bool { @bench.has_begun and @bench.loss is none and @sale is none }
 
-// Takes the piece off the pipe and hands it to the customer.
-pub fn App.crack_off(edit self) {
+// Takes the piece off the pipe, has the customer judge it, and puts it on the shelf under this id.
+pub fn App.crack_off(edit self, id: Str) {
   if not @is_working() { return }
-  (piece, design) = (@bench.glass, @order.design())
-  @sale = Sale { verdict: verdict.judge(piece, design), remarks: remarks.remarks_on(piece, design) }
+  (made, design) = (@bench.glass, @order.design())
+  marks = verdict.judge(made, design)
+  @sale = Sale { verdict: marks, remarks: remarks.remarks_on(made, design) }
+  piece = Piece {
+    id,
+    order: @order,
+    outline: made.outline(),
+    shape: marks.shape,
+    walls: marks.walls,
+    pay: marks.pay,
+  }
+
+  @shelf.edit_value(stock => stock.add(piece))
+  @unsaved.push(piece)
+}
+
+pub fn App.mark_saved(edit self, take saved: Shelf) {
+  (@shelf, @unsaved, @save_problem) = (Frozen.of(saved), [], none)
 }

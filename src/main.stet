@@ -7,6 +7,7 @@ import screen_io { ScreenIo }
 import terminal
 import extra/term_ui as ui
 import ./app { App }
+import ./storage
 import ./view
 
 // Heat, spin and inflate a bubble of glass until it matches a customer's order.
@@ -15,13 +16,29 @@ data Options is cli.Cli {}
 // How long the program has to finish after a signal such as SIGTERM.
 const time_to_stop = 5s
 
+const save_delay = 50ms
+const retry_delay = 5s
+
+fn save(edit app: App, home: Path) {
+  if not app.unsaved.is_empty() { app.mark_saved(storage.add(home, app.unsaved)) }
+}
+
+// The game goes on after a save fails, and the save is tried again.
+fn autosave(edit app: App, home: Path) {
+  if app.unsaved.is_empty() { return }
+  if ui.every("save", if app.save_problem is none { save_delay } else { retry_delay }) {
+    save(edit app, home) catch e { app.save_problem = "{e}" }
+  }
+}
+
 // Takes over the terminal, runs the view until it ends, and then puts the terminal back.
-fn run_on_screen(edit app: App) -> ui.Ending {
+fn run_on_screen(edit app: App, home: Path) -> ui.Ending {
   has_color = terminal.palette(:output) is not :plain | :no_color
   options = ui.Options { uses_mouse: false }
   (ending, received) = terminal.full_screen(time_to_stop, screen => with ScreenIo = screen.io() {
     ui.run(edit app, options, (edit draft, edit provider) => with ui.View = edit provider {
       view.show(edit draft, has_color)
+      autosave(edit draft, home)
     })
   })
 
@@ -30,16 +47,34 @@ fn run_on_screen(edit app: App) -> ui.Ending {
   ending
 }
 
-fn main() -> u8 {
-  _ = cli.read<Options>("glassblower") catch e { return cli.report(e) }
-  var app = App {}
-  ending = run_on_screen(edit app) catch e {
+fn play(edit app: App, home: Path) -> u8 {
+  ending = run_on_screen(edit app, home) catch e {
     return io.report(1, "glassblower: can't use the terminal: {e}")
   }
 
-  // Save the user's work however it ended, but act on what they chose only after a quit.
   match ending {
     :quit => 0
     :interrupted => 130  // as a shell reports Ctrl-C
   }
+}
+
+fn main() -> u8 {
+  _ = cli.read<Options>("glassblower") catch e { return cli.report(e) }
+  home = storage.folder() catch e { return io.report(2, "glassblower: {e}") }
+
+  // Playing on with an empty shelf would make pieces that could never be saved.
+  saved = storage.load(home) catch e {
+    return io.report(
+      1,
+      "glassblower: can't read the shelf in {storage.file_in(home).display()}: {e}",
+    )
+  }
+
+  var app = App.new(saved)
+  exit_code = play(edit app, home)
+  save(edit app, home) catch e {
+    return io.report(1, "glassblower: couldn't save {app.unsaved.size} of your pieces: {e}")
+  }
+
+  exit_code
 }

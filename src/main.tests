@@ -1,9 +1,12 @@
 // These tests run the real main on a fake terminal. Time is simulated, so waiting takes no time.
 import sockets { FakeSignals }
-import system { FakeEnv, FakeLog, FakeStdin, FakeStdout }
+import system { FakeDisk, FakeEnv, FakeLog, FakeStdin, FakeStdout }
 import unix { FakeTerminal }
 
-with Env = FakeEnv.new(),
+const home: Path = "/data/glassblower"
+
+with Env = FakeEnv { vars: Map.of_pairs([("XDG_DATA_HOME", "/data")]), arguments: [] },
+  Fs, Disk, FileInfo, FileControl = FakeDisk.new(),
   Log = FakeLog.new(),
   Signals = FakeSignals.new(),
   Stdin = FakeStdin { input: [], stays_open: true },
@@ -34,4 +37,41 @@ test "the terminal is put back after SIGTERM" {
 test "it says so if there's no terminal" {
   Terminal.attached = false
   expect main() == 1 and Log.lines.any(line => line.contains("can't use the terminal"))
+}
+
+// Plays one visit, in which a lump gets a puff and is cracked off.
+fn visit() -> u8 {
+  Stdin.after(100ms, " \r")
+  Stdin.after(300ms, "q")
+  main()
+}
+
+test "each visit adds to the shelf, and begins with the next customer" {
+  run_as_written()
+  expect visit() == 0 and visit() == 0
+  expect storage.load(home).pieces.map(piece => piece.order) == [:flask, :float]
+}
+
+test "a piece is saved even if the player leaves at once" {
+  run_as_written()
+  Stdin.after(100ms, " \r" + each("q", "\x03"))
+  _ = main()
+  expect storage.load(home).pieces.size == 1
+}
+
+test "a save that keeps failing is reported, on the screen and at the end" {
+  run_as_written()
+  Fs.free_bytes = 0
+  expect visit() == 1 and Stdout.out.contains("Not saved yet")
+  expect Log.lines.any(line => line.contains("couldn't save 1 of your pieces"))
+}
+
+test "a shelf that can't be read is left alone" {
+  run_as_written()
+  damaged =
+    each("shopping list", `{"pieces":[{"id":"a"}]}`, `{"pieces":[],"from_a_later_version":1}`)
+  io.make_folders(home)
+  io.save(storage.file_in(home), damaged)
+  expect visit() == 1 and io.read_text(storage.file_in(home)) == damaged
+  expect Log.lines.any(line => line.contains("can't read the shelf"))
 }

@@ -30,5 +30,14 @@ pub fn show(edit app: App, has_color: Bool) {
 
 fn heading(app: App) {
   design = app.order.design()
-  ink.line([strong(design.title, ink.gold), plain(" for {design.customer}, {design.price} crowns")])
+  ui.row(() => {
+    ink.line([
+      strong(design.title, ink.gold),
+      plain(" for {design.customer}, {design.price} crowns"),
+    ])
+    ui.spacer()
+    ink.line([plain("Purse "), strong(app.shelf.purse().with_commas(), ink.gold), plain(" ")])
+  })
+
+  if app.save_problem is some(problem) { ink.line([tinted("Not saved yet: {problem}", ink.red)]) }
 }

@@ -146,3 +146,10 @@ test "a sold piece no longer cools or cracks" {
   sold = copy game.app.bench
   expect game.hold(" ", 5).contains("Paid") and game.app.bench == sold
 }
+
+test "a piece is paid for once, and joins the shelf as it was made" {
+  var game = Game.new()
+  game.make(:flask)
+  expect game.press("\r\r").contains("Purse 36")
+  expect game.app.shelf.pieces.map(piece => piece.outline) == [game.app.bench.glass.outline()]
+}

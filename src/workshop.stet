@@ -1,4 +1,5 @@
 // The screen on which the glass is worked, and its keys.
+import uuid
 import extra/term_ui as ui
 import extra/tui { Frame, Key, Run, Style }
 import ./app { App }
@@ -31,7 +32,7 @@ pub fn show(edit app: App, has_color: Bool) {
     if ui.is_pressed(key) { app.bench.apply(move) }
   }
 
-  if ui.is_pressed(:enter) { app.crack_off() }
+  if ui.is_pressed(:enter) { app.crack_off("{uuid.v4(Random.bytes(16))}") }
   if not app.is_working() and ui.is_pressed(:char('n')) { app.begin(app.order.next()) }
   if ui.is_pressed(:backspace) { app.begin(app.order) }
 
