@@ -8,11 +8,15 @@ import ./verdict { Verdict }
 
 pub data Sale { verdict: Verdict, remarks: List<Remark> }
 
+// A screen that the player has turned aside to look at. The glass waits meanwhile.
+pub type Aside = shelf(selected: Size)
+
 pub data App {
   order: Order = :flask,
   bench: Bench = Bench.new(),
   // This is set once the piece has been cracked off.
   sale: Sale? = none,
+  aside: Aside? = none,
   // The whole state is copied for each event, so the shelf, which grows, is shared.
   shelf: Frozen<Shelf> = Frozen.of(Shelf.new()),
   // The pieces on the shelf that aren't yet in its file, and why not, if a save has failed.
@@ -71,6 +75,8 @@ pub fn App.crack_off(edit self, id: Str) {
   @shelf.edit_value(stock => stock.add(piece))
   @unsaved.push(piece)
 }
+
+pub fn App.open_shelf(edit self) { @aside = :shelf(max(@shelf.pieces.size - 1, 0)) }
 
 pub fn App.mark_saved(edit self, take saved: Shelf) {
   (@shelf, @unsaved, @save_problem) = (Frozen.of(saved), [], none)

@@ -28,12 +28,18 @@ pub fn show(edit app: App, sale: Sale, has_color: Bool) {
     ink.line([strong("{index + 1} ", ink.red), plain(remark.words(design))])
   }
 
-  ink.line(ink.keys([("n", "next order"), ("r", "try this one again"), ("q", "quit")]))
+  ink.line(ink.keys([
+    ("n", "next order"),
+    ("r", "try this one again"),
+    ("s", "shelf"),
+    ("q", "quit"),
+  ]))
 
   // These come last, since they clear away the piece that's drawn above.
   // Enter does nothing here, so that holding it a moment too long doesn't skip the verdict.
   if ui.is_pressed(:char('n')) { app.begin(app.order.next()) }
   if ui.is_pressed(:char('r')) { app.begin(app.order) }
+  if ui.is_pressed(:char('s')) { app.open_shelf() }
 }
 
 // Shows the cooled piece against its order, with each remark's number at the spot that it's about.

@@ -2,6 +2,7 @@
 import extra/term_ui as ui
 import ./app { App }
 import ./counter
+import ./gallery
 import ./ink { plain, strong, tinted }
 import ./workshop
 
@@ -21,9 +22,10 @@ pub fn show(edit app: App, has_color: Bool) {
     }
 
     heading(app)
-    match app.sale {
-      some(sale) => counter.show(edit app, sale, has_color)
-      none => workshop.show(edit app, has_color)
+    match (app.aside, app.sale) {
+      (some(:shelf(selected)), _) => gallery.show(edit app, selected, has_color)
+      (none, some(sale)) => counter.show(edit app, sale, has_color)
+      (none, none) => workshop.show(edit app, has_color)
     }
   }))
 }
@@ -31,10 +33,15 @@ pub fn show(edit app: App, has_color: Bool) {
 fn heading(app: App) {
   design = app.order.design()
   ui.row(() => {
-    ink.line([
-      strong(design.title, ink.gold),
-      plain(" for {design.customer}, {design.price} crowns"),
-    ])
+    if app.aside is none {
+      ink.line([
+        strong(design.title, ink.gold),
+        plain(" for {design.customer}, {design.price} crowns"),
+      ])
+    } else {
+      ink.line([strong("The Glassblower's Bench", ink.gold)])
+    }
+
     ui.spacer()
     ink.line([plain("Purse "), strong(app.shelf.purse().with_commas(), ink.gold), plain(" ")])
   })

@@ -3,8 +3,11 @@ import extra/tui { Frame }
 import ./hands
 import ./hazards { Hazard }
 import ./orders { Order }
+import ./shelf
 
 const down = "\x1b[B"
+const left = "\x1b[D"
+const home = "\x1b[H"
 const right = "\x1b[C"
 const backspace = "\x7f"
 const tick = 50ms
@@ -152,4 +155,25 @@ test "a piece is paid for once, and joins the shelf as it was made" {
   game.make(:flask)
   expect game.press("\r\r").contains("Purse 36")
   expect game.app.shelf.pieces.map(piece => piece.outline) == [game.app.bench.glass.outline()]
+}
+
+test "the shelf opens at the newest piece, and scrolls to the oldest" {
+  var game = Game.new()
+  expect game.press("s").contains("nothing here yet")
+  _ = game.press(left + right + "s")
+  for order in Order.all {
+    game.make(order)
+    _ = game.press("\r")
+  }
+
+  expect game.press("s" + right).contains("Drooping retort for Doctor Zosima   7 of 7")
+  expect game.press(left).contains("▸ 65 ◂")
+  expect game.press(home + left).contains("▸ 36 ◂")
+  expect game.press("s").contains("try this one again")
+}
+
+test "any piece that a file could hold can be shown" (piece: shelf.Piece, columns: u8, rows: u8) {
+  var game = Game.new((80 + Int(columns) / 2, 20 + Int(rows) / 4))
+  game.app.shelf.edit_value(stock => stock.add(piece))
+  expect game.press("s").contains("1 of 1")
 }

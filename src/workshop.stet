@@ -34,6 +34,7 @@ pub fn show(edit app: App, has_color: Bool) {
 
   if ui.is_pressed(:enter) { app.crack_off("{uuid.v4(Random.bytes(16))}") }
   if not app.is_working() and ui.is_pressed(:char('n')) { app.begin(app.order.next()) }
+  if not app.is_working() and ui.is_pressed(:char('s')) { app.open_shelf() }
   if ui.is_pressed(:backspace) { app.begin(app.order) }
 
   design = app.order.design()
@@ -58,7 +59,7 @@ fn ways_on(app: App) -> List<Run> {
     return ink.keys([("Enter", "crack it off"), ("Backspace", "start over")])
   }
 
-  ink.keys([("n", "next order")])
+  ink.keys([("n", "next order"), ("s", "shelf")])
 }
 
 // The last row is the gauge of the walls, which lines up with the picture above it.

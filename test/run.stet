@@ -45,5 +45,5 @@ fn visit(steps: [(Str, Str)]) {
 
 fn main() {
   visit([("", "Long-necked flask"), ("F", "in the furnace"), ("\r", "too short")])
-  visit([("", "Net float")])
+  visit([("", "Net float"), ("s", "1 of 1")])
 }

@@ -1,0 +1,136 @@
+// The screen that shows the shelf, and its keys.
+import extra/term_ui as ui
+import extra/tui { Frame }
+import ./app { App }
+import ./ink { plain, strong, tinted }
+import ./outline { mm }
+import ./picture { Picture, Spot, rgb, whole }
+import ./scene
+import ./shelf { Piece }
+
+// Each piece has a niche of this size, and one that's larger is drawn smaller.
+const niche_width = 96 * mm
+const niche_height = 200 * mm
+const min_niche_rows = 15
+
+const wood = rgb(135, 88, 50)
+
+pub fn show(edit app: App, selected: Size, has_color: Bool) {
+  count = app.shelf.pieces.size
+  ui.canvas((edit frame) => draw_shelves(edit frame, app.shelf.pieces, selected, has_color))
+  if app.shelf.pieces.get(selected) is some(piece) {
+    design = piece.order.design()
+    ink.line([
+      strong(design.title, scene.tint(design)),
+      plain(" for {design.customer}"),
+      tinted("   {selected + 1} of {count}", ink.grey),
+    ])
+    ink.line([
+      plain(
+        "Paid {piece.pay} of {design.price} crowns   Outline {piece.shape}%   Walls {piece.walls}%"
+      ),
+    ])
+  } else {
+    ink.line([
+      plain("There's nothing here yet. Each piece that you crack off will join the shelf."),
+    ])
+  }
+
+  ink.line(ink.keys([
+    ("←→", "look along"),
+    ("Home End", "first, last"),
+    ("s", "back"),
+    ("q", "quit"),
+  ]))
+
+  last = max(count - 1, 0)
+  if ui.is_pressed(:left) { app.aside = :shelf(max(selected - 1, 0)) }
+  if ui.is_pressed(:right) { app.aside = :shelf(min(selected + 1, last)) }
+  if ui.is_pressed(:home) { app.aside = :shelf(0) }
+  if ui.is_pressed(:end) { app.aside = :shelf(last) }
+  if ui.is_pressed(:char('s')) or ui.is_pressed(:escape) { app.aside = none }
+}
+
+// Draws a screenful of the pieces around the selected one. A niche's last row is the plank.
+fn draw_shelves(edit frame: Frame, pieces: [Piece], selected: Size, has_color: Bool) {
+  planks = max(frame.rows / min_niche_rows, 1)
+  niche_rows = frame.rows / planks
+  scale = F64(2 * (niche_rows - 2)) / F64(niche_height)
+  niche_columns = whole(F64(niche_width) * scale) + 1
+  across = frame.columns / niche_columns
+  room = across * planks
+  first = (selected - room / 2).clamp(0, max(pieces.size - room, 0))
+  shown = pieces[first..].first_items(room)
+  margin = frame.columns % niche_columns / 2 + niche_columns / 2
+
+  var picture = Picture.new(frame.columns, frame.rows, spot => {
+    if (whole(spot.y / 2.0) + 1) % niche_rows == 0 { wood } else { scene.gloom }
+  })
+
+  var labels = List<(Int, Int, Text)>()
+  for index, piece in shown {
+    (column, row) = (margin + index % across * niche_columns, (index / across + 1) * niche_rows - 1)
+    draw_standing(edit picture, piece, Spot { x: F64(column), y: F64(2 * row) }, scale)
+    labels.push(
+      (column, row, if first + index == selected { "▸ {piece.pay} ◂" } else { " {piece.pay} " })
+    )
+  }
+
+  picture.paint(edit frame, has_color)
+  for (column, row, label) in labels {
+    frame.put(
+      column - label.char_count() / 2,
+      row,
+      label,
+      picture.style_at(column, row, rgb(255, 240, 200)),
+    )
+  }
+}
+
+// Stands a piece on its tip at `foot`, with the end that was on the pipe at the top.
+fn draw_standing(edit picture: Picture, piece: Piece, foot: Spot, full_scale: F64) {
+  (shape, light) = (piece.outline, scene.tint(piece.order.design()))
+  breadth = 2 * shape.widest() + shape.lowest()
+  scale = full_scale
+    / max(1.0, max(F64(shape.length()) / F64(niche_height), F64(breadth) / F64(niche_width)))
+  top = Spot {
+    x: foot.x - F64(shape.lowest()) * scale / 2.0,
+    y: foot.y - F64(shape.length()) * scale,
+  }
+
+  for x in 0..shape.length() by 2 * mm {
+    section = shape.at(x) else continue
+    (middle, y) = (top.x + F64(section.drop) * scale, top.y + F64(x) * scale)
+    radius = max(F64(section.radius) * scale - 0.5, 0.0)
+    picture.stroke(
+      Spot { x: middle - radius, y },
+      Spot { x: middle + radius, y },
+      -0.4,
+      scene.gloom.mix(light, 0.35),
+    )
+  }
+
+  // The two edges, and a gleam between them.
+  for (side, line_light) in [
+    (-0.5, light.mix(rgb(255, 255, 255), 0.6)),
+    (-1.0, light),
+    (1.0, light),
+  ] {
+    edge = shape.points.map(point => Spot {
+      x: top.x
+        + F64(point.section.drop) * scale
+        + side * max(F64(point.section.radius) * scale - 0.5, 0.0),
+      y: top.y + F64(point.x) * scale - 0.5,
+    })
+
+    for index in 1..edge.size {
+      picture.stroke(
+        edge[index - 1],
+        edge[index],
+        -0.1,
+        line_light,
+        if side == -0.5 { 0.3 } else { 1.0 },
+      )
+    }
+  }
+}
