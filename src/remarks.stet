@@ -69,11 +69,12 @@ fn on_walls(piece: Glass, design: Design) -> Remark {
 }
 
 pub fn Remark.words(self, design: Design) -> Text {
+  place = "{in_mm(@x)} mm"
   off = if @amount < mm / 2 { "a hair" } else { "{in_mm(@amount)} mm" }
   wall = "{in_tenths(if @fault is :thick { @amount.round_up(100) } else { @amount })} mm"
   match @fault {
-    :wide => "The {@part} is {off} too wide. Pinch it, or keep it cooler as you puff."
-    :narrow => "The {@part} is {off} too narrow. Heat it there, and puff."
+    :wide => "The {@part} is {off} too wide at {place}. Pinch it there."
+    :narrow => "The {@part} is {off} too narrow at {place}. Heat it there, and puff."
     :low => "The {@part} hangs {off} too low. Keep hot glass turning."
     :high => "The {@part} should hang {off} lower. Stop the spin while it's hot."
     :long => "It's {off} too long. Stretch it less, or tilt up."

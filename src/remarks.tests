@@ -25,6 +25,7 @@ test "a dent is pointed to where it was made" {
   dented = worked(made_by_the_method(:vase).glass, 60, Forces { pinch_at: 90 * mm })
   remark = first_remark(dented, :vase)
   expect remark.fault is :narrow and remark.part == "belly" and (remark.x - 90 * mm).abs() <= 4 * mm
+  expect remark.words(Order.vase.design()).contains("too narrow at {in_mm(remark.x)} mm")
 }
 
 test "each way of missing is told apart" {
