@@ -9,7 +9,7 @@ import ./verdict { Verdict }
 pub data Sale { verdict: Verdict, remarks: List<Remark> }
 
 // A screen that the player has turned aside to look at. The glass waits meanwhile.
-pub type Aside = shelf(selected: Size)
+pub type Aside = shelf(selected: Size) | help
 
 pub data App {
   order: Order = :flask,

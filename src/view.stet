@@ -3,6 +3,7 @@ import extra/term_ui as ui
 import ./app { App }
 import ./counter
 import ./gallery
+import ./help
 import ./ink { plain, strong, tinted }
 import ./workshop
 
@@ -24,6 +25,7 @@ pub fn show(edit app: App, has_color: Bool) {
     heading(app)
     match (app.aside, app.sale) {
       (some(:shelf(selected)), _) => gallery.show(edit app, selected, has_color)
+      (some(:help), _) => help.show(edit app)
       (none, some(sale)) => counter.show(edit app, sale, has_color)
       (none, none) => workshop.show(edit app, has_color)
     }

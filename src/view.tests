@@ -177,3 +177,32 @@ test "any piece that a file could hold can be shown" (piece: shelf.Piece, column
   game.app.shelf.edit_value(stock => stock.add(piece))
   expect game.press("s").contains("1 of 1")
 }
+
+test "the help fits on the smallest screen, and the glass waits behind it" {
+  var game = Game.new((80, 20))
+  expect not game.hold(" ", 2).contains("…")
+  expect game.press("?").contains("swell first") and not game.screen().contains("…")
+  before = copy game.app.bench
+  expect game.hold(" ", 5).contains("ready to burst") and game.app.bench == before
+  expect game.press("?").contains("Tool 28 mm")
+}
+
+test "every order's words fit on the smallest screen" {
+  var game = Game.new((80, 20))
+  game.make(each(Order.all))
+  expect not game.screen().contains("…") and not game.press("\r").contains("…")
+}
+
+type Choices = List<u8> where it.size <= 30
+
+test "whatever keys are pressed, every piece that's sold is on its way to the file" (
+  choices: Choices,
+) {
+  var game = Game.new((80, 20))
+  for choice in choices {
+    events = game.session.active_events()
+    game.session.send_event(events[choice % events.size])
+    _ = game.hold("", 1)
+    expect game.app.unsaved == game.app.shelf.pieces
+  }
+}

@@ -35,6 +35,7 @@ pub fn show(edit app: App, has_color: Bool) {
   if ui.is_pressed(:enter) { app.crack_off("{uuid.v4(Random.bytes(16))}") }
   if not app.is_working() and ui.is_pressed(:char('n')) { app.begin(app.order.next()) }
   if not app.is_working() and ui.is_pressed(:char('s')) { app.open_shelf() }
+  if ui.is_pressed(:char('?')) { app.aside = :help }
   if ui.is_pressed(:backspace) { app.begin(app.order) }
 
   design = app.order.design()
@@ -51,7 +52,7 @@ pub fn show(edit app: App, has_color: Bool) {
     ("p", "pinch"),
     ("↑↓", "tilt"),
   ]))
-  ink.line(ink.keys([("a d", "spin")]) + ways_on(app) + ink.keys([("q", "quit")]))
+  ink.line(ink.keys([("a d", "spin")]) + ways_on(app) + ink.keys([("?", "help"), ("q", "quit")]))
 }
 
 fn ways_on(app: App) -> List<Run> {
@@ -84,7 +85,12 @@ fn draw_stage(edit frame: Frame, app: App, has_color: Bool) {
   draw_tool(edit frame, picture, camera, bench)
   draw_wall_gauge(edit frame, camera, bench, app.order.design())
   if not bench.has_begun {
-    banner(edit frame, 0, "The glass will wait for your first move.", ink.page)
+    banner(
+      edit frame,
+      0,
+      "The glass will wait for your first move. Press ? to learn how.",
+      ink.page,
+    )
   }
 
   draw_warnings(edit frame, camera, bench)

@@ -1,0 +1,44 @@
+// The screen that explains the glass, and its keys.
+import extra/term_ui as ui
+import extra/tui { Run }
+import ./app { App }
+import ./ink { plain, strong, tinted }
+import ./ring { degree }
+import ./scene
+
+const lessons = [
+  ("f", "Slide into the furnace as far as the tool, or out again."),
+  ("F", "Slide all the way in. Do it now and then, or cold glass cracks."),
+  ("Space", "Puff. Hot, thin walls swell first, and get thinner as they do."),
+  ("← →", "Move the tool. It also measures the glass that's under it."),
+  ("p", "Pinch under the tool. This narrows that spot, and chills it."),
+  ("↓ ↑", "Tilt down to stretch hot glass, or up to shorten it."),
+  ("a d", "Spin slower and it droops, or fast and it flares wide."),
+  ("Enter", "Crack it off. You're paid for the outline and the walls."),
+  ("Backspace", "Scrap it, and start over with a fresh lump."),
+]
+
+pub fn show(edit app: App) {
+  ink.line([plain("Shape the glass to the dotted outline. Hold Space or p to keep going.")])
+  ui.label("")
+  for (key, lesson) in lessons {
+    ink.line([strong(key.pad_start(10), ink.gold), plain("  {lesson}")])
+  }
+
+  ui.label("")
+  ink.line([plain("     rigid  ")] + heat_scale() + [plain("  runny. Grey glass holds its shape.")])
+  ink.line([
+    plain("     walls  "),
+    tinted("▇ too thick  ", ink.grey),
+    tinted("▄ sound  ", ink.green),
+    tinted("▂ too thin  ", ink.gold),
+    tinted("▁ ready to burst", ink.red),
+  ])
+  ui.spacer()
+  ink.line(ink.keys([("?", "back"), ("q", "quit")]))
+  if ui.is_pressed(:char('?')) or ui.is_pressed(:escape) { app.aside = none }
+}
+
+fn heat_scale() -> List<Run> {
+  List.filled_by(21, step => tinted("█", scene.glow((400 + 40 * step) * degree)))
+}
