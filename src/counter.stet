@@ -16,10 +16,10 @@ table reaction(percent_of_price: Int) -> Str {
   else    => "That is not what I ordered. Keep it."
 }
 
-pub fn show(edit app: App, sale: Sale, has_color: Bool) {
+pub fn show(edit app: App, sale: Sale, has_shades: Bool) {
   (design, marks) = (app.order.design(), sale.verdict)
   ink.line([tinted("“{reaction(marks.pay * 100 / design.price)}”", ink.grey)])
-  ui.canvas((edit frame) => draw_piece(edit frame, app, sale, has_color))
+  ui.canvas((edit frame) => draw_piece(edit frame, app, sale, has_shades))
   ink.line([
     strong("Paid {marks.pay} of {design.price} crowns", ink.gold),
     plain("   Outline {marks.shape}%   Walls {marks.walls}%"),
@@ -43,13 +43,13 @@ pub fn show(edit app: App, sale: Sale, has_color: Bool) {
 }
 
 // Shows the cooled piece against its order, with each remark's number at the spot that it's about.
-fn draw_piece(edit frame: Frame, app: App, sale: Sale, has_color: Bool) {
+fn draw_piece(edit frame: Frame, app: App, sale: Sale, has_shades: Bool) {
   (piece, design) = (app.bench.glass, app.order.design())
   camera = Camera.new(frame.columns, frame.rows, :level)
   var picture = Picture.new(frame.columns, frame.rows, _ => scene.gloom)
   scene.draw_glass(edit picture, camera, piece, List.filled(ring_count, scene.tint(design)), 0.12)
   scene.draw_order(edit picture, camera, design.outline())
-  picture.paint(edit frame, has_color)
+  picture.paint(edit frame, has_shades)
 
   var taken = List<(Int, Int)>()
   for index, remark in sale.remarks {

@@ -15,9 +15,9 @@ const min_niche_rows = 15
 
 const wood = rgb(135, 88, 50)
 
-pub fn show(edit app: App, selected: Size, has_color: Bool) {
+pub fn show(edit app: App, selected: Size, has_shades: Bool) {
   count = app.shelf.pieces.size
-  ui.canvas((edit frame) => draw_shelves(edit frame, app.shelf.pieces, selected, has_color))
+  ui.canvas((edit frame) => draw_shelves(edit frame, app.shelf.pieces, selected, has_shades))
   if app.shelf.pieces.get(selected) is some(piece) {
     design = piece.order.design()
     ink.line([
@@ -52,7 +52,7 @@ pub fn show(edit app: App, selected: Size, has_color: Bool) {
 }
 
 // Draws a screenful of the pieces around the selected one. A niche's last row is the plank.
-fn draw_shelves(edit frame: Frame, pieces: [Piece], selected: Size, has_color: Bool) {
+fn draw_shelves(edit frame: Frame, pieces: [Piece], selected: Size, has_shades: Bool) {
   planks = max(frame.rows / min_niche_rows, 1)
   niche_rows = frame.rows / planks
   scale = F64(2 * (niche_rows - 2)) / F64(niche_height)
@@ -76,13 +76,13 @@ fn draw_shelves(edit frame: Frame, pieces: [Piece], selected: Size, has_color: B
     )
   }
 
-  picture.paint(edit frame, has_color)
+  picture.paint(edit frame, has_shades)
   for (column, row, label) in labels {
     frame.put(
       column - label.char_count() / 2,
       row,
       label,
-      picture.style_at(column, row, rgb(255, 240, 200)),
+      picture.style_at(column, row, rgb(255, 240, 200), has_shades),
     )
   }
 }

@@ -33,11 +33,11 @@ fn autosave(edit app: App, home: Path) {
 
 // Takes over the terminal, runs the view until it ends, and then puts the terminal back.
 fn run_on_screen(edit app: App, home: Path) -> ui.Ending {
-  has_color = terminal.palette(:output) is not :plain | :no_color
+  has_shades = terminal.palette(:output) is :ansi256 | :true_color
   options = ui.Options { uses_mouse: false }
   (ending, received) = terminal.full_screen(time_to_stop, screen => with ScreenIo = screen.io() {
     ui.run(edit app, options, (edit draft, edit provider) => with ui.View = edit provider {
-      view.show(edit draft, has_color)
+      view.show(edit draft, has_shades)
       autosave(edit draft, home)
     })
   })

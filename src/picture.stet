@@ -124,10 +124,14 @@ pub fn Picture.dotted_line(edit self, from: Spot, to: Spot) {
 pub fn whole(coordinate: F64) -> Int { coordinate.floor().to_int() else panic("it's off the map") }
 
 // A style for text that's written over this cell of the picture.
-pub fn Picture.style_at(self, column: Int, row: Int, color: Light) -> Style {
+pub fn Picture.style_at(self, column: Int, row: Int, color: Light, has_shades: Bool) -> Style {
   if not (0 <= column < @width and 0 <= 2 * row < @height) { return Style { color: color.color() } }
   (upper, lower) = @cell(column, row)
-  Style { color: color.color(), background: upper.mix(lower, 0.5).color() }
+  behind = upper.mix(lower, 0.5)
+  Style {
+    color: color.color(),
+    background: if has_shades or behind.is_lit() { behind.color() } else { :black },
+  }
 }
 
 fn Picture.cell(self, column: Int, row: Int) -> (Light, Light) {
@@ -136,17 +140,23 @@ fn Picture.cell(self, column: Int, row: Int) -> (Light, Light) {
 
 const dot_light = rgb(130, 190, 205)
 
-// Puts the picture at the top left of the frame. Without color, only what's lit is shown.
-pub fn Picture.paint(self, edit frame: Frame, has_color: Bool) {
+// Puts the picture at the top left of the frame. A terminal with 16 colors or none has no shades,
+// and would show a dim glow as a glare, so there only what's lit is drawn.
+pub fn Picture.paint(self, edit frame: Frame, has_shades: Bool) {
   for row in 0..@height / 2 {
     for column in 0..@width {
       (upper, lower) = @cell(column, row)
       dots = @dots[row * @width + column]
       if dots != 0 and not upper.is_lit() and not lower.is_lit() {
         braille = Char.of(0x2800 + u32(dots)) else panic("Braille is in Unicode")
-        frame.put(column, row, "{braille}", @style_at(column, row, dot_light))
-      } else if not has_color {
-        frame.put(column, row, block(upper.is_lit(), lower.is_lit()), Style {})
+        frame.put(column, row, "{braille}", @style_at(column, row, dot_light, has_shades))
+      } else if not has_shades {
+        style = Style {
+          color: if upper.is_lit() { upper.color() } else { lower.color() },
+          background: :black,
+        }
+
+        frame.put(column, row, block(upper.is_lit(), lower.is_lit()), style)
       } else if upper.color() == lower.color() {
         frame.put(column, row, " ", Style { background: lower.color() })
       } else {

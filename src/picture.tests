@@ -2,9 +2,9 @@ const white = rgb(255, 255, 255)
 
 fn blank() -> Picture { Picture.new(6, 2, _ => rgb(0, 0, 0)) }
 
-fn Picture.painted(self, has_color: Bool) -> Frame {
+fn Picture.painted(self, has_shades: Bool) -> Frame {
   var frame = Frame.new((@width, @height / 2))
-  @paint(edit frame, has_color)
+  @paint(edit frame, has_shades)
   frame
 }
 
@@ -39,5 +39,13 @@ test "what falls outside the picture is left out" (x: i8, y: i8) {
   picture.stroke(from, to, 2.0, white)
   picture.dotted_line(from, to)
   picture.fill_column(x, from.y, to.y, white, 1.0)
-  expect picture.style_at(x, y, white).color == white.color()
+  expect picture.style_at(x, y, white, true).color == white.color()
+}
+
+test "without shades, a dim glow is left out and what's lit keeps its color" {
+  var picture = Picture.new(2, 1, _ => rgb(70, 20, 10))
+  picture.fill_column(0, 1.0, 2.0, rgb(200, 40, 40), 1.0)
+  expect picture.rows() == ["▄"]
+  expect picture.painted(false).runs()[0][0].style
+    == Style { color: :rgb(200, 40, 40), background: :black }
 }

@@ -12,7 +12,7 @@ const min_rows = 20
 
 // This runs again after every key or timer, so change the state only inside a handler, such as
 // `if ui.is_pressed(…)` or `if ui.every(…)`.
-pub fn show(edit app: App, has_color: Bool) {
+pub fn show(edit app: App, has_shades: Bool) {
   if ui.is_pressed(:char('q')) { ui.quit() }
   ui.with_size((columns, rows) => ui.column(height: :fill, style: ink.page, () => {
     // A warning might not fit on a smaller screen, so the glass waits.
@@ -24,10 +24,10 @@ pub fn show(edit app: App, has_color: Bool) {
 
     heading(app)
     match (app.aside, app.sale) {
-      (some(:shelf(selected)), _) => gallery.show(edit app, selected, has_color)
+      (some(:shelf(selected)), _) => gallery.show(edit app, selected, has_shades)
       (some(:help), _) => help.show(edit app)
-      (none, some(sale)) => counter.show(edit app, sale, has_color)
-      (none, none) => workshop.show(edit app, has_color)
+      (none, some(sale)) => counter.show(edit app, sale, has_shades)
+      (none, none) => workshop.show(edit app, has_shades)
     }
   }))
 }

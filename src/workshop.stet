@@ -26,7 +26,7 @@ const moves: List<(Key, Move)> = [
 ]
 
 // Time passes only while this screen is shown, so a warning can't run out behind another.
-pub fn show(edit app: App, has_color: Bool) {
+pub fn show(edit app: App, has_shades: Bool) {
   if ui.every("tick", 1s / ring.ticks_per_second) { app.tick() }
   for (key, move) in moves {
     if ui.is_pressed(key) { app.bench.apply(move) }
@@ -40,7 +40,7 @@ pub fn show(edit app: App, has_color: Bool) {
 
   design = app.order.design()
   ink.line([tinted("“{design.request}”", ink.grey)])
-  ui.canvas((edit frame) => draw_stage(edit frame, app, has_color))
+  ui.canvas((edit frame) => draw_stage(edit frame, app, has_shades))
   ink.line(tool_readout(app.bench, design))
   ink.line(pipe_readout(app.bench, design))
   ink.line([tinted(design.method, ink.blue)])
@@ -64,7 +64,7 @@ fn ways_on(app: App) -> List<Run> {
 }
 
 // The last row is the gauge of the walls, which lines up with the picture above it.
-fn draw_stage(edit frame: Frame, app: App, has_color: Bool) {
+fn draw_stage(edit frame: Frame, app: App, has_shades: Bool) {
   (bench, rows) = (app.bench, frame.rows - 1)
   camera = Camera.new(frame.columns, rows, bench.tilt)
   var picture = scene.workshop(bench, camera, frame.columns, rows, app.clock, app.turns)
@@ -73,7 +73,7 @@ fn draw_stage(edit frame: Frame, app: App, has_color: Bool) {
     scene.draw_shards(edit picture, camera, bench.glass, app.broken_for)
   }
 
-  picture.paint(edit frame, has_color)
+  picture.paint(edit frame, has_shades)
   frame.put(0, rows, " ".repeat(frame.columns), ink.page)
 
   if bench.loss is some(cause) {
@@ -82,7 +82,7 @@ fn draw_stage(edit frame: Frame, app: App, has_color: Bool) {
     return
   }
 
-  draw_tool(edit frame, picture, camera, bench)
+  draw_tool(edit frame, picture, camera, bench, has_shades)
   draw_wall_gauge(edit frame, camera, bench, app.order.design())
   if not bench.has_begun {
     banner(
@@ -122,7 +122,7 @@ fn draw_warnings(edit frame: Frame, camera: Camera, bench: Bench) {
 }
 
 // The tool's two jaws stand off from the glass, and close on it in a pinch.
-fn draw_tool(edit frame: Frame, picture: Picture, camera: Camera, bench: Bench) {
+fn draw_tool(edit frame: Frame, picture: Picture, camera: Camera, bench: Bench, has_shades: Bool) {
   section = bench.glass.outline().at(bench.tool) else Section { radius: 0 }
   gap = if bench.forces().pinch_at is none { 12 * mm } else { 2 * mm }
   for (side, tip) in [(-1, "▼"), (1, "▲")] {
@@ -130,7 +130,7 @@ fn draw_tool(edit frame: Frame, picture: Picture, camera: Camera, bench: Bench) 
     for step, glyph in [tip, "│"] {
       (column, row) = (whole(spot.x), whole(spot.y / 2.0) + side * step)
       if row < picture.height / 2 {
-        frame.put(column, row, glyph, picture.style_at(column, row, rgb(235, 240, 250)))
+        frame.put(column, row, glyph, picture.style_at(column, row, rgb(235, 240, 250), has_shades))
       }
     }
   }
