@@ -11,7 +11,7 @@ import ./shelf { Piece }
 // Each piece has a niche of this size, and one that's larger is drawn smaller.
 const niche_width = 96 * mm
 const niche_height = 200 * mm
-const min_niche_rows = 15
+const min_niche_rows = 20
 
 const wood = rgb(135, 88, 50)
 

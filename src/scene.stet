@@ -20,7 +20,7 @@ const furnace_opening = 54 * mm
 const wall_emphasis = 1.25
 
 pub const gloom = rgb(20, 18, 20)
-pub const steel = rgb(150, 155, 165)
+const steel = rgb(175, 180, 190)
 
 // `origin` is the end of the pipe. `scale` is in pixels to the micrometre.
 pub data Camera { origin: Spot, scale: F64, slant: F64 = 0.0 }
@@ -130,7 +130,7 @@ fn draw_pipe(edit picture: Picture, camera: Camera, turns: F64, is_blowing: Bool
       column,
       y - radius,
       y + radius,
-      rgb(85, 88, 98).mix(steel, stripe + 0.6),
+      rgb(108, 112, 124).mix(steel, stripe + 0.6),
       1.0,
     )
     if is_blowing {
