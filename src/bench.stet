@@ -51,6 +51,12 @@ pub type Bench {
   claim if @loss is some(cause) {
     @strains[Int(cause)].warned_ticks >= 2 * ring.ticks_per_second
   }
+  // Nothing that's done at the bench adds any glass or takes any away.
+  claim every method {
+    every index in 0..glass.ring_count {
+      @glass.rings[index].glass == (old @glass).rings[index].glass
+    }
+  }
 
 type Strains = List<Strain> where it.size == Hazard.all.size
 
@@ -104,6 +110,13 @@ pub fn Bench.forces(self) -> Forces {
 
 // Lets one tick pass.
 pub fn Bench.tick(edit self) {
+  // A warning's time is counted a tick at a time, and starts again whenever the warning stops.
+  claim every hazard: Hazard {
+    @strain(hazard) == (old self).strain(hazard)
+      or @strain(hazard).warned_ticks
+        == if @warnings().has(hazard) { (old self).strain(hazard).warned_ticks + 1 } else { 0 }
+  }
+
   if not @has_begun or @loss is not none { return }
 
   goal = match @depth {

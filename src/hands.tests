@@ -116,3 +116,25 @@ pub fn courting(hazard: Hazard) -> (Bench, Move?) {
   if hazard is :burst | :slump | :tear { hands.heat(:heat_whole, 4) }
   (hands.bench, move)
 }
+
+pub data Gesture { move: Move?, quarter_seconds: Int where 0 <= it <= 16 }
+pub type Gestures = List<Gesture> where it.size <= 20
+
+// Works a well-heated lump with no plan. A move that's a setting is made once, and the rest are
+// held.
+pub fn fumbled(gestures: Gestures) -> Bench {
+  var hands = Hands { bench: Bench.new() }
+  hands.heat(:heat_whole, 4)
+  for gesture in gestures {
+    for tick in 0..gesture.quarter_seconds * ticks_per_second / 4 {
+      if gesture.move is some(move)
+          and (tick == 0 or move is :puff | :pinch | :tool_left | :tool_right) {
+        hands.bench.apply(move)
+      }
+
+      hands.bench.tick()
+    }
+  }
+
+  hands.bench
+}

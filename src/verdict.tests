@@ -1,4 +1,4 @@
-import ./hands { made_by_the_method }
+import ./hands { Gestures, fumbled, made_by_the_method }
 import ./orders { Order }
 import ./ring { Forces }
 
@@ -43,6 +43,41 @@ test "the same outline earns less with walls that are too thin or too thick" {
   fussy = each(Design { ..sound, thinnest_wall: 2500 }, Design { ..sound, thickest_wall: 1500 })
   expect judge(piece, fussy).shape == judge(piece, sound).shape
   expect judge(piece, fussy).pay < judge(piece, sound).pay * 2 / 3
+}
+
+// Counts the squares of a 2 mm grid that are inside one outline and not the other.
+fn squares_missed(piece: Glass, design: Design) -> Int {
+  (made, wanted) = (piece.outline(), design.outline())
+  var count = 0
+  for x in 500..300 * mm by 2 * mm {
+    (a, b) = (made.at(x), wanted.at(x))
+    for y in -90 * mm..300 * mm by 2 * mm {
+      in_made = a is some(slice) and (y - slice.drop).abs() < slice.radius
+      in_wanted = b is some(slice) and (y - slice.drop).abs() < slice.radius
+      if in_made != in_wanted { count += 1 }
+    }
+  }
+
+  count
+}
+
+test "of two pieces, the one that plainly looks closer gets marks at least as good" (
+  gestures: Gestures,
+  made: Order,
+  wanted: Order,
+) {
+  (one, other) = (fumbled(gestures).glass, made_by_the_method(made).glass)
+  design = wanted.design()
+  (first, second) = (squares_missed(one, design), squares_missed(other, design))
+
+  // The grid is coarse, so it can't rank pieces that are within a few percent of each other.
+  if first * 110 + 4000 < second * 100 {
+    expect judge(one, design).shape >= judge(other, design).shape
+  }
+
+  if second * 110 + 4000 < first * 100 {
+    expect judge(other, design).shape >= judge(one, design).shape
+  }
 }
 
 test mismatch {

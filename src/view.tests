@@ -206,3 +206,18 @@ test "whatever keys are pressed, every piece that's sold is on its way to the fi
     expect game.app.unsaved == game.app.shelf.pieces
   }
 }
+
+test "however a piece is fumbled, it can be drawn, judged and shelved" (
+  gestures: hands.Gestures,
+  order: Order,
+) {
+  var game = Game.new((80, 20))
+  (game.app.order, game.app.bench) = (order, hands.fumbled(gestures))
+  screen = game.screen()
+  if game.app.bench.loss is some(cause) {
+    expect screen.contains(cause.obituary)
+  } else {
+    expect game.app.bench.warnings().all(hazard => screen.contains(hazard.warning))
+    expect game.press("\r").contains("Paid") and game.press("s").contains("1 of 1")
+  }
+}
