@@ -11,3 +11,18 @@ None. The spec leaves the orders, the customers and the physics to the builder.
 5. A closer, sounder piece never earns less.
 6. If I'm paid less than the full price, the verdict points to where I missed.
 7. A piece that I've sold stays on my shelf, and I'm paid for it once.
+
+## Other rules
+- Time stands still before the first move that works the glass, behind the help, and while the window is too small.
+- Puffing, pinching or tilting draws the piece out of the furnace, and sliding it in or out levels the pipe.
+- The spin and the tilt stay as they're set. A puff or a pinch lasts a fifth of a second, and pressing faster doesn't make it stronger.
+- Steady or fast spinning brings a droop back into line, but only where the glass is soft.
+- A piece bursts if a soft wall under 0.7 mm is blown, stretched or spun fast. It cracks if any part stays under 350°, or if rigid glass is pinched. It falls if it goes on sagging past 45 mm, or stretching past 225 mm.
+- A broken or scrapped piece costs nothing, earns nothing and isn't shelved. A piece that's on the pipe when the player quits isn't kept.
+- Any piece that has been worked can be cracked off, even during a warning, and it's shelved even if it earns nothing.
+- The pay is the price times the marks for the outline times the marks for the walls, rounded down. Time and temperature don't count.
+- The outline gets full marks if the area missed is within 5% of the order's, and none at 45%.
+- A verdict has up to three remarks on the outline, costliest first, and one on the worst wall.
+- The customers come in a fixed round, and any can be skipped or served again. A visit begins with the one after the last who was served.
+- If the shelf's file can't be read, the game leaves it alone, says why and exits with 1.
+- If a save fails, the game says so, goes on, and tries again every five seconds and at the end. If that last try fails, it exits with 1.
