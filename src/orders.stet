@@ -43,7 +43,7 @@ fn design_of(order: Order) -> Design {
       title: "Long-necked flask",
       customer: "Odile the apothecary",
       request: "A long neck, please, so that the fumes stay in.",
-      method: "Tilt down to 140 mm and level. Tool to 95, heat (f), then puff.",
+      method: "Tilt down to 140 mm and level. Tool to 96, heat (f), then puff.",
       price: 40,
       parts: [part("neck", 0, 110, :cone(8, 13)), part("bulb", 89, 168, :ball(34))],
       tint: (110, 215, 170),
@@ -95,7 +95,7 @@ fn design_of(order: Order) -> Design {
       title: "Ship's decanter",
       customer: "The Admiral's steward",
       request: "So broad that no storm can tip it over.",
-      method: "Stretch to 120 mm. Heat past 75 and puff, then reheat and spin fast.",
+      method: "Stretch to 120 mm. Heat past 76 and puff, then reheat and spin fast.",
       price: 70,
       parts: [part("neck", 0, 85, :cone(8, 14)), part("bowl", 69, 133, :ball(43))],
       thinnest_wall: 900,
