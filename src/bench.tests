@@ -1,4 +1,4 @@
-import ./hands { courting }
+import ./hands { Cause, warned_of }
 import ./ring { ticks_per_second }
 
 fn Bench.wait(edit self, seconds: Int) {
@@ -58,17 +58,17 @@ fn Bench.hold(edit self, move: Move?) {
   @tick()
 }
 
-test "each hazard is warned of for two seconds before it breaks the piece" {
-  hazard = each(Hazard.all)
-  (start, move) = courting(hazard)
-  var bench = start, warned = 0
-  for _ in 0..200 * ticks_per_second {
-    bench.hold(move)
-    warned = if bench.warnings().has(hazard) { warned + 1 } else { 0 }
+test "each cause is warned of for two seconds, and then breaks the piece" {
+  cause = each(Cause.all)
+  var bench = warned_of(cause), warned = 1
+  expect bench.warnings() == [cause.hazard] and bench.strain(cause.hazard).warned_ticks == 1
+  for _ in 0..10 * ticks_per_second {
+    bench.hold(cause.held)
+    warned = if bench.warnings().has(cause.hazard) { warned + 1 } else { 0 }
     if bench.loss is not none { break }
   }
 
-  expect bench.loss == hazard and warned >= 2 * ticks_per_second
+  expect bench.loss == cause.hazard and warned >= 2 * ticks_per_second
 }
 
 table remedy(hazard: Hazard) -> Move? {
@@ -79,9 +79,9 @@ table remedy(hazard: Hazard) -> Move? {
 }
 
 test "a player who takes a second to heed a warning saves the piece" {
-  hazard = each(Hazard.all)
-  (start, move) = courting(hazard)
-  var bench = start
+  cause = each(Cause.blown_thin, :left_to_cool, :pinched_cold, :not_spun, :stretched_long)
+  (hazard, move) = (cause.hazard, cause.held)
+  var bench = warned_of(cause)
   while bench.strain(hazard).warned_ticks < ticks_per_second { bench.hold(move) }
   bench.hold(remedy(hazard))
   if hazard is :slump { bench.hold(:spin_faster) }

@@ -94,27 +94,56 @@ pub fn made_by_the_method(order: Order) -> Bench {
   hands.bench
 }
 
-// Returns a bench that's headed for this hazard, and the move to keep making, if one is needed.
-pub fn courting(hazard: Hazard) -> (Bench, Move?) {
-  move: Move? = match hazard {
-    :burst => :puff
-    :chill => none
-    :crush => :pinch
-    :slump => :spin_slower
-    :tear => :tilt_down
-  }
+// Every way to lose a piece. `held` is the move that has to be kept up, if there is one.
+pub table Cause  | hazard: Hazard | held: Move? {
+  blown_thin     | :burst         | :puff
+  stretched_thin | :burst         | none
+  spun_thin      | :burst         | none
+  left_to_cool   | :chill         | none
+  pinched_cold   | :crush         | :pinch
+  spun_slowly    | :slump         | none
+  not_spun       | :slump         | none
+  stretched_long | :tear          | none
+  blown_long     | :tear          | :puff
+}
 
+fn Hands.hold_until_warned(edit self, move: Move?, hazard: Hazard) {
+  @hold(move, 200, now => now.warnings().has(hazard))
+}
+
+// Returns a bench on the first tick of a warning that has this cause and no other.
+pub fn warned_of(cause: Cause) -> Bench {
   var hands = Hands { bench: Bench.new() }
   hands.heat(:heat_whole, 5)
-  match hazard {
-    :burst => hands.hold(:puff, 5, _ => false)
+  match cause.hazard {
+    :burst => {
+      hands.hold(:puff, 5, _ => false)
+      hands.heat(:heat_whole, 4)
+      hands.hold_until_warned(:puff, :burst)
+      hands.hold(:puff, 1, _ => false)
+    }
     :chill | :crush => hands.wait(30)
     :slump => hands.stretch_to(150)
-    :tear => hands.stretch_to(190)
+    :tear => {
+      hands.stretch_to(190)
+      hands.heat(:heat_whole, 4)
+      hands.stretch_to(222)
+    }
   }
 
-  if hazard is :burst | :slump | :tear { hands.heat(:heat_whole, 4) }
-  (hands.bench, move)
+  // This also gives any warning so far the time to pass.
+  if cause.hazard is :burst | :slump | :tear { hands.heat(:heat_whole, 4) }
+  settings: List<Move> = match cause {
+    :stretched_thin | :stretched_long => [:tilt_down]
+    :spun_thin => [:spin_faster]
+    :spun_slowly => [:heat_whole, :spin_slower]
+    :not_spun => [:spin_slower, :spin_slower]
+    :blown_thin | :left_to_cool | :pinched_cold | :blown_long => []
+  }
+
+  for move in settings { hands.bench.apply(move) }
+  hands.hold_until_warned(cause.held, cause.hazard)
+  hands.bench
 }
 
 pub data Gesture { move: Move?, quarter_seconds: Int where 0 <= it <= 16 }

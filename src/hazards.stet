@@ -25,6 +25,8 @@ pub table Hazard | builds: Size | eases: Size | warning: Str                    
 
 // Returns the ring that the hazard threatens, or none if it isn't a threat just now.
 pub fn Hazard.threat(self, piece: Glass, forces: Forces) -> RingIndex? {
+  claim (result is not none) == is_threat(self, piece, forces)
+
   is_pulled = forces.is_blowing or forces.tilt is :down
   match self {
     :burst if is_pulled or forces.spin is :fast => thinnest_soft_ring(piece)
@@ -34,6 +36,25 @@ pub fn Hazard.threat(self, piece: Glass, forces: Forces) -> RingIndex? {
       first_soft_ring(piece)
     :tear if is_pulled and piece.length() > tearing_length => first_soft_ring(piece)
     :burst | :slump | :tear => none
+  }
+}
+
+// When each hazard threatens, with the limits as NOTES.md gives them.
+spec fn is_threat(hazard: Hazard, piece: Glass, forces: Forces) -> Bool {
+  has_soft_glass = any each in piece.rings { each.heat > 700 * degree }
+  match hazard {
+    :burst => (forces.is_blowing or forces.tilt is :down or forces.spin is :fast)
+      and any index in 0..ring_count {
+        piece.rings[index].heat > 700 * degree and piece.wall(index) < 7 * mm / 10
+      }
+    :chill => any each in piece.rings { each.heat < 350 * degree }
+    :crush => forces.pinch_at is some(x)
+      and piece.ring_at(x) is some(index)
+      and piece.rings[index].heat <= 700 * degree
+    :slump =>
+      forces.spin is :stopped | :slow and has_soft_glass and piece.outline().lowest() > 45 * mm
+    :tear =>
+      (forces.is_blowing or forces.tilt is :down) and has_soft_glass and piece.length() > 225 * mm
   }
 }
 

@@ -1,7 +1,6 @@
 // A Session runs the view with no terminal.
 import extra/tui { Frame }
-import ./hands
-import ./hazards { Hazard }
+import ./hands { Cause }
 import ./orders { Order }
 import ./shelf
 
@@ -65,34 +64,26 @@ test "the order can be changed only before the work begins" {
   expect game.press(backspace + "n").contains("Pear vase")
 }
 
-// Works the glass off screen, since drawing takes much longer.
-fn Game.skip_to_warning(edit self, hazard: Hazard) {
-  (start, move) = hands.courting(hazard)
-  @app.bench = start
-  while not @app.bench.warnings().has(hazard) {
-    if move is some(held) { @app.bench.apply(held) }
-    @app.bench.tick()
+fn held_key(cause: Cause) -> Str {
+  match cause.held {
+    some(:puff) => " "
+    some(:pinch) => "p"
+    else => ""
   }
-}
-
-table key_for(hazard: Hazard) -> Str {
-  :burst                    => " "
-  :crush                    => "p"
-  :chill or :slump or :tear => ""
 }
 
 test "every frame of the two seconds before a piece breaks shows the warning" {
-  hazard = each(Hazard.all)
+  cause = each(Cause.all)
   var game = Game.new((80, 20)), warned = 0
-  game.skip_to_warning(hazard)
-  var screen = game.press(key_for(hazard))
+  game.app.bench = hands.warned_of(cause)
+  var screen = game.press(held_key(cause))
   while game.app.bench.loss is none {
-    expect screen.contains(hazard.warning)
+    expect screen.contains(cause.hazard.warning)
     warned += 1
-    screen = game.hold(key_for(hazard), 1)
+    screen = game.hold(held_key(cause), 1)
   }
 
-  expect warned + 1 >= 2s / tick and screen.contains(hazard.obituary)
+  expect warned + 1 >= 2s / tick and screen.contains(cause.hazard.obituary)
   expect game.press(backspace).contains("Length 57 mm")
 }
 
@@ -137,7 +128,7 @@ test "each remark's number is on the picture as well as in the list" {
 test "neither an untouched lump nor a broken piece can be sold" {
   var game = Game.new()
   expect not game.press("\r").contains("Paid")
-  game.skip_to_warning(:chill)
+  game.app.bench = hands.warned_of(:left_to_cool)
   while game.app.bench.loss is none { game.app.tick() }
   expect not game.press("\r").contains("Paid")
 }
