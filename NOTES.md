@@ -7,7 +7,7 @@ None. The spec leaves the orders, the customers and the physics to the builder.
 1. Blowing only spreads the glass I already have. Nothing that I do adds any or takes any away.
 2. Cold glass holds its shape, whatever I do to it.
 3. Hot, thin walls swell first.
-4. Nothing bursts, cracks or falls unless I've had a warning on the screen, and time to act on it.
+4. Nothing bursts, cracks or falls unless I've had a warning on the screen, and time to act on it. If I do what it says within a second and a half, the piece is saved, whatever the cause.
 5. A closer, sounder piece never earns less.
 6. If I'm paid less than the full price, the verdict points to where I missed.
 7. A piece that I've sold stays on my shelf, and I'm paid for it once.
@@ -18,6 +18,7 @@ None. The spec leaves the orders, the customers and the physics to the builder.
 - The spin and the tilt stay as they're set. A puff or a pinch lasts a fifth of a second, and pressing faster doesn't make it stronger.
 - Steady or fast spinning brings a droop back into line, but only where the glass is soft.
 - A piece bursts if a soft wall under 0.7 mm is blown, stretched or spun fast. It cracks if any part stays under 350°, or if rigid glass is pinched. It falls if it goes on sagging past 45 mm, or stretching past 225 mm.
+- A warning names each key that has to be pressed, and how often, for the controls as they're set just then. It stops naming a key once that's done, and stays up until the strain has eased.
 - A broken or scrapped piece costs nothing, earns nothing and isn't shelved. A piece that's on the pipe when the player quits isn't kept.
 - Any piece that has been worked can be cracked off, even during a warning, and it's shelved even if it earns nothing.
 - The pay is the price times the marks for the outline times the marks for the walls, rounded down. Time and temperature don't count.

@@ -30,6 +30,15 @@ pub type Move =
   | spin_slower
   | spin_faster
 
+// Something that a warning asks for, and the presses that it takes.
+pub table Fix  | move: Move   | presses: Size | words: Str {
+  level_pipe   | :tilt_up     | 1             | "Tilt up (↑)."
+  slow_down    | :spin_slower | 1             | "Spin slower (a)."
+  speed_up     | :spin_faster | 1             | "Spin faster (d)."
+  restart_spin | :spin_faster | 2             | "Spin faster (d twice)."
+  reheat       | :heat_whole  | 1             | "Reheat it all (F)."
+}
+
 pub type Bench {
   pub readonly glass: Glass,
   pub readonly tool: Size = 28 * mm,
@@ -67,6 +76,22 @@ pub fn Bench.strain(self, hazard: Hazard) -> Strain { @strains[Int(hazard)] }
 // The hazards that the player has to be shown.
 pub fn Bench.warnings(self) -> List<Hazard> {
   Hazard.all.filter(hazard => @strain(hazard).is_warning())
+}
+
+// The controls that a warning asks the player to change. Each drops out once it's made, since
+// another press could undo it, or lead to another hazard.
+pub fn Bench.remedy(self, hazard: Hazard) -> List<Fix> {
+  var fixes = List<Fix>()
+  if hazard is :burst | :tear and @tilt is :down { fixes.push(:level_pipe) }
+  match (hazard, @spin) {
+    (:burst, :fast) => fixes.push(:slow_down)
+    (:slump, :slow) => fixes.push(:speed_up)
+    (:slump, :stopped) => fixes.push(:restart_spin)
+    else => {}
+  }
+
+  if hazard is :chill and @depth is not :whole { fixes.push(:reheat) }
+  fixes
 }
 
 pub fn Bench.apply(edit self, move: Move) {

@@ -71,24 +71,6 @@ test "each cause is warned of for two seconds, and then breaks the piece" {
   expect bench.loss == cause.hazard and warned >= 2 * ticks_per_second
 }
 
-table remedy(hazard: Hazard) -> Move? {
-  :burst or :crush => none
-  :chill           => :heat_whole
-  :slump           => :spin_faster
-  :tear            => :tilt_up
-}
-
-test "a player who takes a second to heed a warning saves the piece" {
-  cause = each(Cause.blown_thin, :left_to_cool, :pinched_cold, :not_spun, :stretched_long)
-  (hazard, move) = (cause.hazard, cause.held)
-  var bench = warned_of(cause)
-  while bench.strain(hazard).warned_ticks < ticks_per_second { bench.hold(move) }
-  bench.hold(remedy(hazard))
-  if hazard is :slump { bench.hold(:spin_faster) }
-  bench.wait(7)
-  expect bench.loss is none and not bench.warnings().has(hazard)
-}
-
 test "a broken piece stays as it broke" {
   var bench = after_moves([:puff])
   bench.wait(200)

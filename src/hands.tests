@@ -1,4 +1,5 @@
 // A player for the tests, who works the glass by the bench's own moves.
+import extra/tui { Key }
 import ./bench { Bench, Move }
 import ./hazards { Hazard }
 import ./orders { Order }
@@ -146,23 +147,39 @@ pub fn warned_of(cause: Cause) -> Bench {
   hands.bench
 }
 
+// Reads the keys that a warning names in brackets, as a player would.
+pub fn keys_named(warning: Str) -> List<Key> {
+  var keys = List<Key>()
+  for rest in warning.split('(').list()[1..] {
+    (name, times) = rest.cut(')').0.cut(' ')
+    key: Key = if name == "↑" { :up } else { :char(name.char_list()[0]) }
+    keys.extend(List.filled(if times == "twice" { 2 } else { 1 }, key))
+  }
+
+  keys
+}
+
 pub data Gesture { move: Move?, quarter_seconds: Int where 0 <= it <= 16 }
 pub type Gestures = List<Gesture> where it.size <= 20
 
-// Works a well-heated lump with no plan. A move that's a setting is made once, and the rest are
-// held.
+// What the gestures come to, a tick at a time. A move that's a setting is made once, and the rest
+// are held.
+pub fn moves_in(gestures: Gestures) -> List<Move?> {
+  gestures.flat_map(
+    gesture => List.filled_by(gesture.quarter_seconds * ticks_per_second / 4, tick => {
+      is_held = gesture.move is some(:puff | :pinch | :tool_left | :tool_right)
+      if tick == 0 or is_held { gesture.move } else { none }
+    })
+  )
+}
+
+// Works a well-heated lump with no plan.
 pub fn fumbled(gestures: Gestures) -> Bench {
   var hands = Hands { bench: Bench.new() }
   hands.heat(:heat_whole, 4)
-  for gesture in gestures {
-    for tick in 0..gesture.quarter_seconds * ticks_per_second / 4 {
-      if gesture.move is some(move)
-          and (tick == 0 or move is :puff | :pinch | :tool_left | :tool_right) {
-        hands.bench.apply(move)
-      }
-
-      hands.bench.tick()
-    }
+  for step in moves_in(gestures) {
+    if step is some(move) { hands.bench.apply(move) }
+    hands.bench.tick()
   }
 
   hands.bench

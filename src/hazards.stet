@@ -14,13 +14,14 @@ pub const breaking_strain = 1000
 // The least warning that a player gets, which is two seconds.
 pub const fair_warning = 2 * ring.ticks_per_second
 
-// `builds` and `eases` are the strain that's gained or lost in a tick.
-pub table Hazard | builds: Size | eases: Size | warning: Str                                       | obituary: Str {
-  burst          | 25           | 10          | "Paper-thin! Ease off, or it will burst."          | "It burst: the wall was too thin."
-  chill          | 6            | 50          | "Too cold! Reheat it all (F), or it will crack."   | "It got too cold, and cracked."
-  crush          | 25           | 5           | "Too stiff to pinch! Reheat it, or it will crack." | "It cracked: cold glass can't be pinched."
-  slump          | 16           | 25          | "Sagging badly! Spin faster (d), or it will fall." | "It sagged right off the pipe."
-  tear           | 16           | 25          | "Too long! Stop stretching it, or it will fall."   | "It stretched too far, and fell."
+// `builds` and `eases` are the strain that's gained or lost in a tick. A warning begins with
+// `alarm` and ends with `caution`, and between them it names any controls that have to be changed.
+pub table Hazard | builds: Size | eases: Size | alarm: Str               | caution: Str                          | obituary: Str {
+  burst          | 25           | 10          | "Thin enough to burst!"  | "Don't puff."                         | "It burst: the wall was too thin."
+  chill          | 6            | 50          | "Cold enough to crack!"  | "Leave it in the furnace."            | "It got too cold, and cracked."
+  crush          | 25           | 5           | "Stiff enough to crack!" | "Don't pinch it until it's reheated." | "It cracked: cold glass can't be pinched."
+  slump          | 16           | 25          | "Sagging off the pipe!"  | "Keep it turning."                    | "It sagged right off the pipe."
+  tear           | 16           | 25          | "Long enough to fall!"   | "Don't puff."                         | "It stretched too far, and fell."
 }
 
 // Returns the ring that the hazard threatens, or none if it isn't a threat just now.

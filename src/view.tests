@@ -1,8 +1,10 @@
 // A Session runs the view with no terminal.
 import extra/tui { Frame }
 import ./hands { Cause }
+import ./hazards { Hazard }
 import ./orders { Order }
 import ./shelf
+import ./ring
 
 const down = "\x1b[B"
 const left = "\x1b[D"
@@ -78,13 +80,46 @@ test "every frame of the two seconds before a piece breaks shows the warning" {
   game.app.bench = hands.warned_of(cause)
   var screen = game.press(held_key(cause))
   while game.app.bench.loss is none {
-    expect screen.contains(cause.hazard.warning)
+    expect screen.contains(cause.hazard.alarm)
     warned += 1
     screen = game.hold(held_key(cause), 1)
   }
 
   expect warned + 1 >= 2s / tick and screen.contains(cause.hazard.obituary)
   expect game.press(backspace).contains("Length 57 mm")
+}
+
+// The row of the screen that warns of this hazard.
+fn Game.warning(edit self, hazard: Hazard) -> Text {
+  @screen().lines().first_where(line => line.contains(hazard.alarm))
+    else panic("there's no warning")
+}
+
+test "pressing just the keys that a warning shows, a second and a half late, saves the piece" {
+  cause = each(Cause.all)
+  var game = Game.new((80, 20))
+  game.app.bench = hands.warned_of(cause)
+  _ = game.press(held_key(cause))
+  _ = game.hold(held_key(cause), 29)
+  for key in hands.keys_named(game.warning(cause.hazard)) {
+    game.session.send_event(:key(key, :plain))
+  }
+
+  expect hands.keys_named(game.warning(cause.hazard)).is_empty()
+
+  // The strain of a pinch is the slowest to ease, and takes over eight seconds.
+  for _ in 0..9 * ring.ticks_per_second { game.app.tick() }
+  expect game.app.bench.loss is none and game.app.bench.warnings().is_empty()
+}
+
+test "the longest warning fits on the smallest screen, with its fuse" {
+  var game = Game.new((80, 20))
+  game.app.bench = hands.warned_of(:spun_thin)
+  expect game.press(down)
+    .contains(" Thin enough to burst! Tilt up (↑). Spin slower (a). Don't puff. █░░░░░░░░░")
+  game.app.bench = hands.warned_of(:left_to_cool)
+  expect game.screen()
+    .contains(" Cold enough to crack! Reheat it all (F). Leave it in the furnace. █░░░░░░░░░")
 }
 
 test "the glass waits while the window is too small to show a warning" {
@@ -208,7 +243,7 @@ test "however a piece is fumbled, it can be drawn, judged and shelved" (
   if game.app.bench.loss is some(cause) {
     expect screen.contains(cause.obituary)
   } else {
-    expect game.app.bench.warnings().all(hazard => screen.contains(hazard.warning))
+    expect game.app.bench.warnings().all(hazard => screen.contains(hazard.alarm))
     expect game.press("\r").contains("Paid") and game.press("s").contains("1 of 1")
   }
 }

@@ -106,6 +106,10 @@ fn banner(edit frame: Frame, row: Int, text: Str, style: Style) {
   frame.put((frame.columns - tui.display_width(text)) / 2 - 1, row, " {text} ", style)
 }
 
+fn warning(bench: Bench, hazard: Hazard) -> Text {
+  "{hazard.alarm} {bench.remedy(hazard).map(fix => "{fix.words} ").join("")}{hazard.caution}"
+}
+
 // Each warning has a row of its own, with a fuse that shows how near the piece is to breaking.
 fn draw_warnings(edit frame: Frame, camera: Camera, bench: Bench) {
   points = bench.glass.outline().points
@@ -117,7 +121,12 @@ fn draw_warnings(edit frame: Frame, camera: Camera, bench: Bench) {
 
   for row, hazard in bench.warnings() {
     burnt = (bench.strain(hazard).level * 10).ceil_div(hazards.breaking_strain)
-    banner(edit frame, row, "{hazard.warning} {"█".repeat(burnt)}{"░".repeat(10 - burnt)}", alarm)
+    banner(
+      edit frame,
+      row,
+      "{warning(bench, hazard)} {"█".repeat(burnt)}{"░".repeat(10 - burnt)}",
+      alarm,
+    )
   }
 }
 
