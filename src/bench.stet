@@ -1,4 +1,6 @@
 // One piece being worked: the glass, and the controls that act on it as time passes.
+part heeding
+
 import ./glass { Glass }
 import ./hazards { Hazard, Strain }
 import ./outline { mm }
@@ -14,6 +16,8 @@ const slide_per_tick = 30 * mm
 // A terminal doesn't report a key's release, so each press of puff or pinch lasts this long. A key
 // that's held renews it, and so does the same work however fast the keyboard repeats.
 const press_ticks = 4
+
+type PressTicks = Int where 0 <= it <= press_ticks
 
 // How far the player has slid the piece into the furnace.
 pub type Depth = out | to_tool | whole
@@ -49,8 +53,8 @@ pub type Bench {
   pub readonly furnace_mouth: Int = furnace_distance,
   // Time stands still until the first move that works the glass.
   pub readonly has_begun: Bool = false,
-  puff_ticks: Size = 0,
-  pinch_ticks: Size = 0,
+  puff_ticks: PressTicks = 0,
+  pinch_ticks: PressTicks = 0,
   // There's one for each hazard.
   strains: Strains = List.filled(Hazard.all.size, Strain.new()),
   // What broke the piece, if it's broken.
@@ -140,6 +144,11 @@ pub fn Bench.tick(edit self) {
     @strain(hazard) == (old self).strain(hazard)
       or @strain(hazard).warned_ticks
         == if @warnings().has(hazard) { (old self).strain(hazard).warned_ticks + 1 } else { 0 }
+  }
+
+  // Once a warning has been heeded, time alone can't bring its hazard back.
+  claim every hazard: Hazard {
+    if (old self).is_safe_from(hazard) { @is_safe_from(hazard) }
   }
 
   if not @has_begun or @loss is not none { return }
