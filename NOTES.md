@@ -1,12 +1,12 @@
 # Notes
 
 ## Open questions
-None. The spec leaves the orders, the customers and the physics to the builder.
+- Should smoothing count against rule 3? Soft glass evens out its bumps and dents, with or without a puff, so a dent can widen faster than a thinner wall beside it. Make the gourd, heat it all for 4 s, and puff for one: the ring at 53 mm (1168°, wall 2.5 mm) widens by 23.7%, and the waist at 68 mm (1153°, wall 4.2 mm) by 24.1%. The waist would have widened by 3.5% with no puff. For now the rule is about what the puff adds, and the physics is unchanged.
 
 ## What must always hold
 1. Blowing only spreads the glass I already have. Nothing that I do adds any or takes any away.
 2. Cold glass holds its shape, whatever I do to it.
-3. Hot, thin walls swell first.
+3. Hot, thin walls swell first: a puff adds the larger share to the ring that's hotter and thinner. The pipe steadies the 24 mm next to it, so glass there swells less, and no ring gets wider than 160 mm or narrower than 2 mm.
 4. Nothing bursts, cracks or falls unless I've had a warning on the screen, and time to act on it. If I do what it says within a second and a half, the piece is saved, whatever the cause.
 5. A closer, sounder piece never earns less.
 6. If I'm paid less than the full price, the verdict points to where I missed.
@@ -16,6 +16,7 @@ None. The spec leaves the orders, the customers and the physics to the builder.
 - Time stands still before the first move that works the glass, behind the help, and while the window is too small.
 - Puffing, pinching or tilting draws the piece out of the furnace, and sliding it in or out levels the pipe.
 - The spin and the tilt stay as they're set. A puff or a pinch lasts a fifth of a second, and pressing faster doesn't make it stronger.
+- Soft glass slowly evens out its bumps and dents, except at the tip.
 - Steady or fast spinning brings a droop back into line, but only where the glass is soft.
 - A piece bursts if a soft wall under 0.7 mm is blown, stretched or spun fast. It cracks if any part stays under 350°, or if rigid glass is pinched. It falls if it goes on sagging past 45 mm, or stretching past 225 mm.
 - A warning names each key that has to be pressed, and how often, for the controls as they're set just then. It stops naming a key once that's done, and stays up until the strain has eased.

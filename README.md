@@ -27,8 +27,9 @@ The shelf is saved in `$XDG_DATA_HOME/glassblower/shelf.json`, or else in `~/.lo
 The bubble is a row of 32 rings. These hold for every call that returns.
 - **Blowing only spreads the glass.** Nothing at the bench changes how much glass a ring has, and its wall is that glass divided by its surface. That the surface matches the outline is only tested.
 - **Cold glass holds its shape.** A ring at 700° or less keeps its radius, its length and its bend.
-- **Hot, thin walls swell first.** The rate at which a breath widens a wall is never lower for one that's hotter and thinner. That the bubble does swell at that rate is only tested.
-- **Nothing breaks without warning.** A piece is only lost to a hazard whose warning has been raised for 40 ticks in a row, which is two seconds. That the warning is on the screen, and that heeding it saves the piece, are only tested.
+- **Hot, thin walls swell first,** apart from the 24 mm next to the pipe, which the pipe steadies. In any tick, a puff adds at least as large a share to the radius of a hotter, thinner ring, give or take 2 micrometres, unless that ring is at the limits of 2 mm or 160 mm across. It never narrows a ring, and it does widen such a ring at 800° or more, if that's at least 10 mm across with a wall of 10 mm or less. This is about what the puff adds: the same tick may also stretch, flare, pinch or smooth the glass.
+- **Nothing breaks without warning.** A piece is only lost to a hazard whose warning has been raised for 40 ticks in a row, which is two seconds. Each hazard threatens just when NOTES.md says, given the piece's measured length, droop and walls. That the warning is on the screen is only tested.
+- **Heeding a warning saves the piece.** If you make the moves that a warning asks for within a second and a half, and then let go, that hazard never breaks the piece, whatever caused it. That leaves out the warning of cold, which is only tested. So is the match between a warning's words and those moves.
 - **A closer, sounder piece never earns less.** For one order, a piece with no more outline missed in all, and no more flaws in its walls in all, is paid at least as much. At each slice, the miss is exactly what lies in one outline and not the other, and a wall that's nearer the sound range never counts as more flawed. Taking the slices and adding them up are only tested.
 - **A piece is paid for once.** Adding a piece to the shelf keeps all the others, and adding it again changes neither the shelf nor the purse.
 

@@ -70,6 +70,14 @@ pub type Bench {
       @glass.rings[index].glass == (old @glass).rings[index].glass
     }
   }
+  // Nothing that's done at the bench changes the shape of a ring that has set.
+  claim every method {
+    every index, was in (old @glass).rings {
+      if was.heat <= 700 * ring.degree {
+        @glass.rings[index] == ring.Ring { ..was, heat: @glass.rings[index].heat }
+      }
+    }
+  }
 
 type Strains = List<Strain> where it.size == Hazard.all.size
 
@@ -139,6 +147,17 @@ pub fn Bench.forces(self) -> Forces {
 
 // Lets one tick pass.
 pub fn Bench.tick(edit self) {
+  // The glass gets just one of its own ticks, under the controls as they were set.
+  claim @glass
+    == if (old self).has_begun and old @loss is none {
+      (old @glass).after_tick(Forces {
+        ..(old self).forces(),
+        furnace_mouth: @forces().furnace_mouth,
+      })
+    } else {
+      old @glass
+    }
+
   // A warning's time is counted a tick at a time, and starts again whenever the warning stops.
   claim every hazard: Hazard {
     @strain(hazard) == (old self).strain(hazard)

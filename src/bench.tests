@@ -1,4 +1,4 @@
-import ./hands { Cause, warned_of }
+import ./hands { Cause, Gestures, fumbled, warned_of }
 import ./ring { ticks_per_second }
 
 fn Bench.wait(edit self, seconds: Int) {
@@ -82,4 +82,32 @@ test "a broken piece stays as it broke" {
 test "heating it all, as the warning of cold says to, works from partway in too" {
   expect after_moves([:heat_to_tool, :heat_whole]).depth is :whole
   expect after_moves([:heat_whole, each(Move.heat_whole, :heat_to_tool)]).depth is :out
+}
+
+test "however a piece has been worked, a puff swells its hot, thin walls first" (
+  gestures: Gestures,
+) {
+  var still = fumbled(gestures)
+  (still.depth, still.puff_ticks) = (:out, 0)
+  var blown = copy still
+  piece = copy still.glass
+  blown.hold(:puff)
+  still.hold(none)
+  gains = List.filled_by(
+    glass.ring_count,
+    index => blown.glass.rings[index].radius - still.glass.rings[index].radius,
+  )
+  for first, one in piece.rings {
+    if piece.middle(first) < 24 * mm
+        or still.glass.rings[first].radius == 1 * mm
+        or blown.glass.rings[first].radius == 80 * mm {
+      continue
+    }
+
+    for second, other in piece.rings {
+      if one.heat >= other.heat and piece.wall(first) <= piece.wall(second) {
+        expect (gains[first] + 2) * other.radius >= (gains[second] - 2) * one.radius
+      }
+    }
+  }
 }

@@ -1,5 +1,7 @@
 // The bubble on the pipe, as a row of rings. Each ring keeps the glass that it was gathered with,
 // so a wall's thickness isn't stored: it's that glass, spread over the ring's surface.
+part swelling
+
 import ./outline { Outline, Point, Radius, Section, mm }
 import ./ring { Forces, Ring, Site, degree }
 
@@ -117,7 +119,7 @@ pub fn Glass.tick(edit self, forces: Forces) {
 
   // A ring that has set keeps its radius, its length and its bend.
   claim every index, was in old @rings {
-    if was.heat <= ring.setting_heat { @rings[index] == Ring { ..was, heat: @rings[index].heat } }
+    if was.heat <= 700 * degree { @rings[index] == Ring { ..was, heat: @rings[index].heat } }
   }
 
   @rings = List.filled_by(ring_count, index => @rings[index].after_tick(@site(index), forces))

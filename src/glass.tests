@@ -1,3 +1,6 @@
+import ./hands { made_by_the_method }
+import ./orders { Order }
+
 test "a fresh gather is a small, straight lump with even walls" {
   lump = Glass.gather()
   expect lump.length() == 56_800 and lump.outline().length() == lump.length()
@@ -61,6 +64,32 @@ test "at one temperature, a thin wall swells faster than a thick one" {
   var thinned = copy even
   for index in 16..24 { thinned.rings[index].glass /= 4 }
   expect thinned.swell(20) > even.swell(20) * 3 / 2
+}
+
+test "the pipe steadies the 24 mm next to it, and past that the thinner walls swell first" {
+  piece = Glass.gather().after(5, Forces { tilt: :down }).after(5, in_furnace)
+  rings = [2, 28, 100].map(at => piece.ring_at(at * mm) else panic("it's too short"))
+  (steadied, thin, thick) = (rings[0], rings[1], rings[2])
+  expect piece.wall(steadied) < piece.wall(thick) and piece.wall(thin) < piece.wall(thick)
+  expect piece.swell(steadied) < 30 and piece.swell(thin) > piece.swell(thick) > 140
+}
+
+// Smoothing goes on during a puff, and can decide between two rings that are much alike.
+test "on the pieces that are ordered, a plainly thinner wall is seen to swell first" {
+  order = each(Order.all)
+  piece = made_by_the_method(order).glass.after(each(0, 4), in_furnace)
+  rested = piece.after(1)
+  swells = List.filled_by(ring_count, index => piece.swell(index))
+  for first, one in piece.rings {
+    if piece.middle(first) < 24 * mm or one.heat < 800 * degree { continue }
+    for second, other in piece.rings {
+      if one.heat >= other.heat and piece.wall(first) + 1500 <= piece.wall(second) {
+        // The gourd's pinched waist fills in by itself, which isn't the puff's doing.
+        filled = max(rested.rings[second].radius * 1000 / other.radius - 1000, 0)
+        expect swells[first] > swells[second] - if order is :gourd { filled } else { 0 }
+      }
+    }
+  }
 }
 
 test "thin glass cools faster than thick" {

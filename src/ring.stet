@@ -87,7 +87,7 @@ pub fn Ring.is_soft(self) -> Bool { @heat > setting_heat }
 // Returns the ring as it is one tick later.
 pub fn Ring.after_tick(self, site: Site, forces: Forces) -> Ring {
   claim result.glass == @glass
-  claim if @heat <= setting_heat { result == Ring { ..self, heat: result.heat } }
+  claim if @heat <= 700 * degree { result == Ring { ..self, heat: result.heat } }
 
   heat = next_heat(@heat, site, forces)
   soft = softness(@heat)
@@ -161,4 +161,39 @@ pub proof fn hot_thin_walls_swell_first(hot: Heat, cool: Heat, thin: Size, thick
   require hot >= cool, thin <= thick
 
   claim swelling(hot, thin) >= swelling(cool, thick)
+}
+
+// What a puff adds to a ring's radius in a tick is its `swelling`, give or take 2 micrometres of
+// rounding. It adds less near the pipe, or at the limits of the radius, and never takes any away.
+pub proof fn a_puff_adds_the_swelling(start: Ring, site: Site, forces: Forces) {
+  claim if start.after_tick(site, Forces { ..forces, is_blowing: true }) returns blown
+      and start.after_tick(site, Forces { ..forces, is_blowing: false }) returns still {
+    gain = blown.radius - still.radius
+    due = start.radius * swelling(start.heat, site.wall)
+    gain >= 0
+      and (gain - 2) * million <= due
+      and if site.x >= pipe_grip and min_radius < still.radius and blown.radius < max_radius {
+        (gain + 2) * million >= due
+      }
+  }
+
+  puff = swelling(start.heat, site.wall)
+  unblown = start.growth(site, Forces { ..forces, is_blowing: false }).0
+  prove start.growth(site, Forces { ..forces, is_blowing: true }).0 == unblown + puff
+  widening_adds_up(start.radius, unblown, puff, min(site.x, pipe_grip) * 1000 / pipe_grip)
+}
+
+spec fn widened(radius: Int, rate: Int, freedom: Int) -> Int {
+  radius * rate * freedom / 1000 / million
+}
+
+proof fn widening_adds_up(radius: Int, rate: Int, extra: Int, freedom: Int) {
+  require radius >= 0, extra >= 0, 0 <= freedom <= 1000
+
+  spec gain = widened(radius, rate + extra, freedom) - widened(radius, rate, freedom)
+  claim gain >= 0, (gain - 2) * million <= radius * extra
+  claim if freedom == 1000 { (gain + 2) * million >= radius * extra }
+
+  prove radius * (rate + extra) * freedom == radius * rate * freedom + radius * extra * freedom
+  prove 0 <= radius * extra * freedom <= radius * extra * 1000
 }
