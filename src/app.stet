@@ -43,6 +43,8 @@ table turns_per_tick(spin: Spin) -> F64 {
 }
 
 pub fn App.tick(edit self) {
+  claim @shelf == old @shelf, @unsaved == old @unsaved
+
   @bench.tick()
   @clock += 1
   @turns += turns_per_tick(@bench.spin)
@@ -51,6 +53,9 @@ pub fn App.tick(edit self) {
 
 // Puts a fresh lump on the pipe.
 pub fn App.begin(edit self, order: Order) {
+  // Scrapping a piece costs nothing, and earns nothing.
+  claim @shelf == old @shelf, @unsaved == old @unsaved
+
   (@order, @bench, @sale, @broken_for) = (order, Bench.new(), none, 0)
 }
 
@@ -59,6 +64,29 @@ pub fn App.is_working(self) -> Bool { @bench.has_begun and @bench.loss is none a
 
 // Takes the piece off the pipe, has the customer judge it, and puts it on the shelf under this id.
 pub fn App.crack_off(edit self, id: Str) {
+  // A piece that's untouched, broken or sold already isn't paid for. Any other is, just once.
+  spec is_for_sale = (old @bench).has_begun and (old @bench).loss is none and (old @sale) is none
+  claim if not is_for_sale { identical(self, old self) }
+  claim @bench == old @bench, @order == old @order
+
+  // The customer gives the verdict on this glass, as the piece that they ordered.
+  claim if is_for_sale {
+    @sale is some(sale)
+      and sale.verdict == verdict.judge(@bench.glass, @order.design())
+      and sale.remarks == remarks.remarks_on(@bench.glass, @order.design())
+  }
+
+  // The piece joins the shelf as it was made and waits to be saved, and its pay joins the purse.
+  claim if is_for_sale and not (old @shelf).has(id) {
+    marks = verdict.judge(@bench.glass, @order.design())
+    @shelf.pieces.last() is some(piece)
+      and @shelf.pieces == old @shelf.pieces + [piece]
+      and @unsaved == old @unsaved + [piece]
+      and (piece.id, piece.order, piece.outline) == (id, @order, @bench.glass.outline())
+      and (piece.shape, piece.walls, piece.pay) == (marks.shape, marks.walls, marks.pay)
+      and @shelf.purse() == (old @shelf).purse() + marks.pay
+  }
+
   if not @is_working() { return }
   (made, design) = (@bench.glass, @order.design())
   marks = verdict.judge(made, design)

@@ -183,6 +183,26 @@ test "a piece is paid for once, and joins the shelf as it was made" {
   expect game.app.shelf.pieces.map(piece => piece.outline) == [game.app.bench.glass.outline()]
 }
 
+test "a piece can be sold during a warning, and is shelved even if it earns nothing" {
+  var game = Game.new()
+  game.app.bench = hands.warned_of(:left_to_cool)
+  expect game.press("\r").contains("Paid 0 of 40")
+  expect game.app.shelf.pieces.map(piece => piece.pay) == [0]
+}
+
+test "the purse adds up what's sold, and a scrapped or broken piece leaves it alone" {
+  var game = Game.new()
+  game.make(:flask)
+  expect game.press("\rr").contains("Long-necked flask") and game.app.bench == App {}.bench
+  game.make(:flask)
+  expect game.press(backspace + "\r").contains("Purse 36")
+  game.app.bench = hands.warned_of(:left_to_cool)
+  while game.app.bench.loss is none { game.app.tick() }
+  expect game.press("\r" + backspace).contains("Purse 36")
+  game.make(:flask)
+  expect game.press("\r").contains("Purse 72") and game.app.shelf.pieces.size == 2
+}
+
 test "the shelf opens at the newest piece, and scrolls to the oldest" {
   var game = Game.new()
   expect game.press("s").contains("nothing here yet")
