@@ -31,11 +31,12 @@ The bubble is a row of 32 rings. These hold for every call that returns.
 - **Nothing breaks without warning.** A piece is only lost to a hazard whose warning has been raised for 40 ticks in a row, which is two seconds. Each hazard threatens just when NOTES.md says, given the piece's measured length, droop and walls. That the warning is on the screen is only tested.
 - **Heeding a warning saves the piece.** If you make the moves that a warning asks for within a second and a half, and then let go, that hazard never breaks the piece, whatever caused it. That leaves out the warning of cold, which is only tested. So is the match between a warning's words and those moves.
 - **A closer, sounder piece never earns less.** For one order, a piece with no more outline missed in all, and no more flaws in its walls in all, is paid at least as much. At each slice, the miss is exactly what lies in one outline and not the other, and a wall that's nearer the sound range never counts as more flawed. Taking the slices and adding them up are only tested.
+- **Short pay comes with remarks.** The pay is the price times the two marks, and the verdict has a remark just when that's less than the price. What the remarks say is only tested.
 - **A piece is paid for once.** Cracking off judges the glass on the pipe against the order, shelves its outline and its marks, and adds that pay to the purse. It does nothing to a piece that's untouched, broken or already sold. Giving each piece a new id, which is random, is only tested. Adding a piece to the shelf keeps all the others, and adding it again changes neither the shelf nor the purse.
 
 ## What's only tested
 - Each order's method earns at least 85% of its price, and an unworked lump earns nothing.
-- Whenever the pay is short, the verdict has remarks, and each is true of the spot that it marks.
+- Each remark is true of the spot that it marks, and the costliest come first. This is tried on pieces that were pinched, and worked in many random steps.
 - The shelf's file survives crashes, disk faults and several games saving at once.
 - The screens and the keys, and the built program with 5,000 pieces on the shelf.
 

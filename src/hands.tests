@@ -173,10 +173,13 @@ pub fn moves_in(gestures: Gestures) -> List<Move?> {
   )
 }
 
-// Works a well-heated lump with no plan.
-pub fn fumbled(gestures: Gestures) -> Bench {
-  var hands = Hands { bench: Bench.new() }
-  hands.heat(:heat_whole, 4)
+// Works a well-heated lump with no plan, or else a piece that was made for an order.
+pub fn fumbled(gestures: Gestures, made: Order? = none) -> Bench {
+  var hands = Hands {
+    bench: if made is some(order) { made_by_the_method(order) } else { Bench.new() },
+  }
+
+  if made is none { hands.heat(:heat_whole, 4) }
   for step in moves_in(gestures) {
     if step is some(move) { hands.bench.apply(move) }
     hands.bench.tick()

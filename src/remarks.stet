@@ -23,6 +23,9 @@ data Patch { remark: Remark, worst: Size, total: Size }
 // Lists the costliest misses of the outline first, and then the worst wall. What cost nothing isn't
 // mentioned.
 pub fn remarks_on(piece: Glass, design: Design) -> List<Remark> {
+  // There's a remark whenever the pay is short, and only then.
+  claim result.is_empty() == (verdict.judge(piece, design).pay == design.price)
+
   marks = verdict.judge(piece, design)
   var found = List<Remark>()
   if marks.shape < 100 {
@@ -34,6 +37,8 @@ pub fn remarks_on(piece: Glass, design: Design) -> List<Remark> {
 }
 
 fn on_shape(made: Outline, design: Design) -> List<Remark> {
+  claim if verdict.misses(made, design.outline()).sum() > 0 { not result.is_empty() }
+
   wanted = design.outline()
   var patches = Map<(Fault, Text), Patch>()
   for index, miss in verdict.misses(made, wanted) {

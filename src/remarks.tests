@@ -1,4 +1,4 @@
-import ./hands { made_by_the_method }
+import ./hands { Gestures, fumbled, made_by_the_method }
 import ./orders { Order }
 import ./ring { Forces, Spin, Tilt }
 
@@ -44,32 +44,130 @@ test "an overblown bulb is the wall that's too thin" {
   expect remarks.last() is some(last) and last.fault is :thin and last.part == "bulb"
 }
 
-test "whenever the pay is short, each remark is true of the spot that it points to" (
+fn expect_true(remark: Remark, piece: Glass, design: Design) {
+  (have, want) = (piece.outline().at(remark.x), design.outline().at(remark.x))
+  (made, wanted) = (have else Section { radius: 0 }, want else Section { radius: 0 })
+  wall = piece.ring_at(remark.x).map(index => piece.wall(index))
+  extra_length = piece.length() - design.outline().length()
+  expect match remark.fault {
+    :wide => made.radius - wanted.radius == remark.amount / 2
+    :narrow => wanted.radius - made.radius == remark.amount / 2
+    :low => made.drop - wanted.drop == remark.amount
+    :high => wanted.drop - made.drop == remark.amount
+    :long => have is not none and want is none and remark.amount == extra_length
+    :short => have is none and want is not none and remark.amount == -extra_length
+    :thin => wall == remark.amount and remark.amount < design.thinnest_wall
+    :thick => wall == remark.amount and remark.amount > design.thickest_wall
+  }
+
+  words = remark.words(design)
+  expect remark.amount > 0 and words.size <= 76
+  expect words.contains(if remark.fault is :high { "lower" } else { "too {remark.fault.name}" })
+  if remark.fault is not :long | :short { expect words.contains(design.part_at(remark.x).name) }
+  if remark.fault is :wide | :narrow { expect words.contains(" at {in_mm(remark.x)} mm") }
+  if remark.fault is not :thin | :thick and remark.amount >= mm {
+    expect words.contains(" {in_mm(remark.amount)} mm ")
+  }
+}
+
+// A slice that missed, what a customer would say of it, and how much of it is in just one outline.
+data Slip { x: Int, complaint: (Fault, Text), cost: Int }
+
+// This is worked out from the edges of the two outlines, and shares nothing with `on_shape`.
+fn slips(piece: Glass, design: Design) -> List<Slip> {
+  (made, wanted) = (piece.outline(), design.outline())
+  var found = List<Slip>()
+  for x in 1 * mm..400 * mm by 2 * mm {
+    match (made.at(x), wanted.at(x)) {
+      (none, none) => {}
+      (none, some(want)) =>
+        found.push(Slip { x, complaint: (:short, "piece"), cost: 2 * want.radius })
+      (some(have), none) =>
+        found.push(Slip { x, complaint: (:long, "piece"), cost: 2 * have.radius })
+      (some(have), some(want)) => {
+        top = (have.drop - have.radius) - (want.drop - want.radius)
+        bottom = (have.drop + have.radius) - (want.drop + want.radius)
+        fault: Fault = if top > 0 and bottom > 0 {
+          :low
+        } else if top < 0 and bottom < 0 {
+          :high
+        } else if top < bottom {
+          :wide
+        } else {
+          :narrow
+        }
+
+        cost = min(top.abs() + bottom.abs(), 2 * (have.radius + want.radius))
+        found.push(Slip { x, complaint: (fault, design.part_at(x).name), cost })
+      }
+    }
+  }
+
+  found.filter(slip => slip.cost > 0)
+}
+
+fn expect_costliest_first(remarks: [Remark], piece: Glass, design: Design) {
+  var costs = Map<(Fault, Text), Int>()
+  missed = slips(piece, design)
+  for slip in missed { costs.get_or_insert(slip.complaint, 0) += slip.cost }
+  expect remarks.map(remark => costs.get((remark.fault, remark.part)) else 0)
+    == costs.values().sorted().reversed().first_items(3)
+  for remark in remarks {
+    alike = missed.filter(slip => slip.complaint == (remark.fault, remark.part))
+    expect alike.first_where(slip => slip.x == remark.x)?.cost == alike.map(slip => slip.cost).max()
+  }
+}
+
+fn expect_worst_wall(remark: Remark, piece: Glass, design: Design) {
+  for index in 0..glass.ring_count {
+    expect verdict.flaw(piece.wall(index), design) <= verdict.flaw(remark.amount, design)
+  }
+}
+
+// Holds a piece's remarks to all that NOTES.md says of them.
+fn expect_fair_remarks(piece: Glass, design: Design) {
+  (marks, remarks) = (verdict.judge(piece, design), remarks_on(piece, design))
+  expect remarks.is_empty() == (marks.pay == design.price)
+  for remark in remarks { expect_true(remark, piece, design) }
+
+  on_outline = remarks.count(remark => remark.fault is not :thin | :thick)
+  expect remarks.size - on_outline == if marks.walls < 100 { 1 } else { 0 }
+  if marks.walls < 100 { expect_worst_wall(remarks[on_outline], piece, design) }
+  if marks.shape < 100 {
+    expect_costliest_first(remarks[..on_outline], piece, design)
+  } else {
+    expect on_outline == 0
+  }
+}
+
+test "the remarks are fair to a lump that had one steady handling" (
   order: Order,
   ticks: u8,
   is_blowing: Bool,
   tilt: Tilt,
   spin: Spin,
 ) {
-  design = order.design()
   piece = worked(Glass.gather(), ticks, Forces { is_blowing, tilt, spin, furnace_mouth: 30 * mm })
-  remarks = remarks_on(piece, design)
-  expect remarks.is_empty() == (verdict.judge(piece, design).pay == design.price)
-  for remark in remarks {
-    (have, want) = (piece.outline().at(remark.x), design.outline().at(remark.x))
-    (made, wanted) = (have else Section { radius: 0 }, want else Section { radius: 0 })
-    wall = piece.ring_at(remark.x).map(index => piece.wall(index))
-    expect remark.words(design).size <= 76
-    expect match remark.fault {
-      :wide => made.radius - wanted.radius == remark.amount / 2
-      :narrow => wanted.radius - made.radius == remark.amount / 2
-      :low => made.drop - wanted.drop == remark.amount
-      :high => wanted.drop - made.drop == remark.amount
-      :long => have is not none and want is none
-      :short => have is none and want is not none
-      :thin => wall == remark.amount and remark.amount < design.thinnest_wall
-      :thick => wall == remark.amount and remark.amount > design.thickest_wall
-    }
+  expect_fair_remarks(piece, order.design())
+}
+
+test "the remarks are fair to a piece that was worked in many steps" (
+  gestures: Gestures,
+  made: Order?,
+  wanted: Order,
+) {
+  piece = fumbled(gestures, made).glass
+  expect_fair_remarks(piece, wanted.design())
+  if made is some(order) { expect_fair_remarks(piece, order.design()) }
+}
+
+test "the remarks are fair to each order's piece, pinched or not, whoever is offered it" {
+  piece = made_by_the_method(each(Order.all)).glass
+  reheated = worked(piece, 60, Forces { furnace_mouth: -20 * mm })
+  pinched = [30, 60, 90].map(at => worked(reheated, 50, Forces { pinch_at: at * mm }))
+  for wanted in Order.all {
+    expect_fair_remarks(piece, wanted.design())
+    for dented in pinched { expect_fair_remarks(dented, wanted.design()) }
   }
 }
 

@@ -64,6 +64,14 @@ pub fn flaws(piece: Glass, design: Design) -> List<Size> {
 }
 
 pub fn judge(piece: Glass, design: Design) -> Verdict {
+  claim result.pay == design.price * result.shape * result.walls / 10_000
+  claim (result.pay == design.price) == (result.shape == 100 and result.walls == 100)
+
+  // The outline gets full marks for missing 5% of the order's area or less, and none for 45%.
+  claim if total_miss(piece, design) * 100 <= area(design) * 5 { result.shape == 100 }
+  claim if total_miss(piece, design) * 100 >= area(design) * 45 { result.shape == 0 }
+  claim if total_flaws(piece, design) == 0 { result.walls == 100 }
+
   appraise(total_miss(piece, design), area(design), total_flaws(piece, design), design.price)
 }
 

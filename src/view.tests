@@ -5,6 +5,8 @@ import ./hazards { Hazard }
 import ./orders { Order }
 import ./shelf
 import ./ring
+import ./scene
+import ./picture
 
 const down = "\x1b[B"
 const left = "\x1b[D"
@@ -148,16 +150,30 @@ test "cracking a piece off gets it paid for, and then the next customer comes" {
   expect game.press("n").contains("Net float") and game.app.bench == App {}.bench
 }
 
+// Each remark is in the list, and its number is on the picture, at the place that it's about.
+fn Game.expect_remarks_shown(edit self) {
+  frame = @frame()
+  (screen, sale) = (frame.text(), @app.sale else panic("it wasn't sold"))
+
+  // Four rows of text, and the remarks, share the screen with the picture.
+  camera = scene.Camera.new(frame.columns, frame.rows - 4 - sale.remarks.size, :level)
+  for index, remark in sale.remarks {
+    expect screen.contains("{index + 1} {remark.words(@app.order.design())}")
+    marker = "{if index % 2 == 0 { "▼" } else { "▲" }}{index + 1}"
+    row = screen.lines().first_where(line => line.contains(marker)) else panic("it isn't marked")
+    column = row.cut_text(marker).0.char_count()
+
+    // A marker may step aside for one that came before it.
+    expect 0 <= picture.whole(camera.spot(remark.x, 0).x) - column <= 3 * index
+  }
+}
+
 test "each remark's number is on the picture as well as in the list" {
   var game = Game.new(each((80, 20), (120, 40)))
   game.make(each(Order.all))
   game.app.order = :gourd
-  screen = game.press("\r")
-  sale = game.app.sale else panic("it wasn't sold")
-  for index, remark in sale.remarks {
-    expect screen.contains("{index + 1} {remark.words(Order.gourd.design())}")
-    expect screen.contains("▼{index + 1}") or screen.contains("▲{index + 1}")
-  }
+  _ = game.press("\r")
+  game.expect_remarks_shown()
 }
 
 test "neither an untouched lump nor a broken piece can be sold" {
@@ -255,15 +271,18 @@ test "whatever keys are pressed, every piece that's sold is on its way to the fi
 
 test "however a piece is fumbled, it can be drawn, judged and shelved" (
   gestures: hands.Gestures,
+  made: Order?,
   order: Order,
 ) {
   var game = Game.new((80, 20))
-  (game.app.order, game.app.bench) = (order, hands.fumbled(gestures))
+  (game.app.order, game.app.bench) = (order, hands.fumbled(gestures, made))
   screen = game.screen()
   if game.app.bench.loss is some(cause) {
     expect screen.contains(cause.obituary)
   } else {
     expect game.app.bench.warnings().all(hazard => screen.contains(hazard.alarm))
-    expect game.press("\r").contains("Paid") and game.press("s").contains("1 of 1")
+    expect game.press("\r").contains("Paid")
+    game.expect_remarks_shown()
+    expect game.press("s").contains("1 of 1")
   }
 }
