@@ -219,6 +219,20 @@ test "the purse adds up what's sold, and a scrapped or broken piece leaves it al
   expect game.press("\r").contains("Purse 72") and game.app.shelf.pieces.size == 2
 }
 
+test "a failed save is on the screen until one works, which brings in any other game's pieces" {
+  var game = Game.new(), other = Game.new()
+  game.make(:flask)
+  other.make(:vial)
+  _ = game.press("\r") + other.press("\r")
+  game.app.save_problem = "the disk is full"
+  expect game.screen().contains("Not saved yet: the disk is full")
+  var merged = shelf.Shelf.new()
+  for piece in other.app.unsaved + game.app.unsaved { merged.add(piece) }
+  game.app.mark_saved(merged)
+  expect game.screen().contains("Purse 66") and not game.screen().contains("Not saved")
+  expect game.app.unsaved.is_empty()
+}
+
 test "the shelf opens at the newest piece, and scrolls to the oldest" {
   var game = Game.new()
   expect game.press("s").contains("nothing here yet")
