@@ -1,4 +1,5 @@
-import extra/tui { Frame }
+import extra/tui { Color, Frame }
+import ./bench { Move }
 import ./hands { made_by_the_method }
 import ./orders { Order }
 
@@ -19,6 +20,59 @@ test "glass that can be worked glows warm, and rigid glass doesn't" (heat: Heat)
   light = glow(heat)
   if heat >= 710 * degree { expect light.red >= 200.0 }
   if heat <= 690 * degree { expect light.red <= 165.0 and light.blue >= 150.0 }
+}
+
+// A long piece whose heat runs from a rigid neck to a white-hot tip.
+fn heated_at_one_end() -> Bench {
+  var bench = Bench.new()
+  for (move, seconds) in [(Move.tilt_down, 6), (:tilt_up, 16)] {
+    bench.apply(move)
+    for _ in 0..seconds * ring.ticks_per_second { bench.tick() }
+  }
+
+  for _ in 0..12 { bench.apply(:tool_right) }
+  bench.apply(:heat_to_tool)
+  for _ in 0..5 * ring.ticks_per_second { bench.tick() }
+  bench
+}
+
+fn channels(color: Color) -> List<u8> {
+  :rgb(red, green, blue) = color else panic("it isn't a true color")
+  [red, green, blue]
+}
+
+test "each stretch of wall is drawn in the color of its own temperature" {
+  bench = heated_at_one_end()
+  piece = bench.glass
+  expect piece.rings[0].heat < 700 * degree and piece.rings[24].heat > 1000 * degree
+
+  // With two pixels to the millimetre, a cell fits inside any of these walls.
+  camera = Camera.new(640, 128, :level)
+  picture = workshop(bench, camera, 640, 128, 0, 0.0)
+  for index in 0..24 {
+    for side in [-1, 1] {
+      spot = camera.spot(
+        piece.middle(index),
+        side * (piece.rings[index].radius - piece.wall(index) * 5 / 8),
+      )
+      drawn = picture.style_at(whole(spot.x), whole(spot.y / 2.0), gloom, true).background
+
+      // A stroke has round ends, so those of the next 10 mm may blend into this one.
+      last = piece.ring_at(piece.middle(index) + 10 * mm) else panic("it's too near the tip")
+      glowing = piece.rings[index..=last].map(each => channels(glow(each.heat).color()))
+      for channel, level in channels(drawn) {
+        expect glowing.any(each => each[channel] <= level)
+          and glowing.any(each => each[channel] >= level)
+      }
+    }
+  }
+}
+
+test "hotter glass glows brighter" (one: Heat, other: Heat) {
+  (cool, hot) = (min(one, other), max(one, other))
+  if cool >= 710 * degree {
+    expect glow(cool).red <= glow(hot).red and glow(cool).green <= glow(hot).green
+  }
 }
 
 test "every order fits in view, however the pipe is tilted" {
