@@ -180,3 +180,23 @@ test "a cold piece keeps its outline, however it's handled" (handling: Handling)
   forces = Forces { ..handling.forces(), furnace_mouth: none }
   expect cold.after(3, forces).outline() == cold.outline()
 }
+
+test "the outline that's judged follows each ring's radius and bend" (handlings: Handlings) {
+  var piece = Glass.gather()
+  for handling in handlings { piece = piece.after(1, handling.forces()) }
+  shape = piece.outline()
+  for index, each in piece.rings {
+    // Each bend lowers all the glass that's past it.
+    x = piece.middle(index)
+    drop = List
+        .filled_by(index + 1, bent => {
+          piece.rings[bent].bend * (x - piece.rings[..bent].sum(before => before.length))
+        })
+        .sum()
+      / 1_000_000
+    section = shape.at(x) else panic("the outline has a gap")
+    expect section.radius == each.radius and (section.drop - drop).abs() <= ring_count + 1
+  }
+
+  expect shape.length() == piece.length()
+}

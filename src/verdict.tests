@@ -80,6 +80,50 @@ test "of two pieces, the one that plainly looks closer gets marks at least as go
   }
 }
 
+// Works out the marks again, slowly, from each outline's upper and lower edges and each ring's
+// wall.
+fn plain_marks(piece: Glass, design: Design) -> (Int, Int) {
+  (made, wanted) = (piece.outline(), design.outline())
+  var ordered = 0, missed = 0, flawed = 0
+  for x in 1 * mm..400 * mm by 2 * mm {
+    (a, b) = (made.at(x) else Section { radius: 0 }, wanted.at(x) else Section { radius: 0 })
+    shared_height =
+      min(a.drop + a.radius, b.drop + b.radius) - max(a.drop - a.radius, b.drop - b.radius)
+    ordered += 2 * b.radius
+    missed += 2 * a.radius + 2 * b.radius - 2 * max(shared_height, 0)
+  }
+
+  for index in 0..ring_count {
+    wall = piece.wall(index)
+    limit = wall.clamp(design.thinnest_wall, design.thickest_wall)
+    flawed += (wall - limit).abs() * 1000 / limit
+  }
+
+  (((450 - missed * 1000 / ordered) / 4).clamp(0, 100), ((8100 - flawed) / 80).clamp(0, 100))
+}
+
+fn expect_plain_marks(piece: Glass, design: Design) {
+  given = judge(piece, design)
+  expect (given.shape, given.walls) == plain_marks(piece, design)
+}
+
+test "every slice and every ring counts toward the marks" (
+  gestures: Gestures,
+  made: Order?,
+  wanted: Order,
+) {
+  expect_plain_marks(fumbled(gestures, made).glass, (made else wanted).design())
+}
+
+test "the marks count the far end of a piece that's much too long, and walls that are all flawed" {
+  var long = made_by_the_method(:vial).glass
+  while long.length() < 235 * mm { long.tick(Forces { tilt: :down, furnace_mouth: 0 }) }
+  design = Order.vial.design()
+  expect 0 < judge(long, design).shape < 100
+  expect_plain_marks(long, design)
+  expect_plain_marks(Glass.gather(), Design { ..design, thickest_wall: 7000 })
+}
+
 test mismatch {
   Section { radius: 10 }, Section { radius: 13 } => 6
   Section { radius: 10, drop: 4 }, Section { radius: 10 } => 8

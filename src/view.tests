@@ -7,6 +7,7 @@ import ./shelf
 import ./ring
 import ./scene
 import ./picture
+import ./glass
 
 const down = "\x1b[B"
 const left = "\x1b[D"
@@ -124,6 +125,53 @@ test "the longest warning fits on the smallest screen, with its fuse" {
     .contains(" Cold enough to crack! Reheat it all (F). Leave it in the furnace. █░░░░░░░░░")
 }
 
+test "the two seconds of a warning are two seconds on the clock" {
+  var game = Game.new((80, 20)), waited = 0s
+  game.app.bench = hands.warned_of(:spun_thin)
+  while game.app.bench.loss is none {
+    game.session.advance(10ms)
+    waited += 10ms
+    _ = game.screen()
+  }
+
+  // The first tick of the warning had already been taken.
+  expect waited == 2s - tick
+}
+
+test "warnings that come together each have a row, with a fuse that burns down" {
+  var game = Game.new((80, 20))
+  game.app.bench = hands.warned_of(:left_to_cool)
+  _ = game.press("p")
+  _ = game.hold("p", 20)
+  expect game.warning(:chill).contains(" ██░░░░░░░░")
+    and game.warning(:crush).contains(" █████░░░░░")
+  _ = game.hold("p", 19)
+  expect game.warning(:crush).contains(" ██████████") and game.app.bench.loss is none
+}
+
+// The column of the first row that has this text.
+fn column_of(text: Str, screen: Str) -> Int {
+  row = screen.lines().first_where(line => line.contains(text)) else panic("{text} isn't there")
+  row.cut_text(text).0.char_count()
+}
+
+test "a warning marks the thinnest wall, the coldest glass or the pinched spot" {
+  cause = each(Cause.blown_thin, :left_to_cool, :pinched_cold)
+  var game = Game.new((160, 40))
+  game.app.bench = hands.warned_of(cause)
+  piece = copy game.app.bench.glass
+  found = match cause.hazard {
+    :burst => List.filled_by(glass.ring_count, at => piece.wall(at)).find_min_by(wall => wall)
+    :chill => piece.rings.find_min_by(each => each.heat)
+    else => piece.ring_at(game.app.bench.tool)
+  }
+
+  index = found else panic("there's no such ring")
+  below_the_banner = game.screen().lines()[3..].join("\n")
+  spot = scene.Camera.new(160, 32, :level).spot(piece.middle(index), 0)
+  expect column_of("!", below_the_banner) == picture.whole(spot.x)
+}
+
 test "the glass waits while the window is too small to show a warning" {
   var game = Game.new()
   _ = game.hold(" ", 2)
@@ -159,9 +207,7 @@ fn Game.expect_remarks_shown(edit self) {
   camera = scene.Camera.new(frame.columns, frame.rows - 4 - sale.remarks.size, :level)
   for index, remark in sale.remarks {
     expect screen.contains("{index + 1} {remark.words(@app.order.design())}")
-    marker = "{if index % 2 == 0 { "▼" } else { "▲" }}{index + 1}"
-    row = screen.lines().first_where(line => line.contains(marker)) else panic("it isn't marked")
-    column = row.cut_text(marker).0.char_count()
+    column = column_of("{if index % 2 == 0 { "▼" } else { "▲" }}{index + 1}", screen)
 
     // A marker may step aside for one that came before it.
     expect 0 <= picture.whole(camera.spot(remark.x, 0).x) - column <= 3 * index
