@@ -44,6 +44,18 @@ test "a puff is brief, and a fast keyboard doesn't make it stronger" {
   expect once == repeated and not once.forces().is_blowing
 }
 
+test "a puff or a pinch lasts a fifth of a second, unless the piece is slid into the furnace" {
+  press = each(Move.puff, :pinch)
+  var bench = after_moves([press]), ticks = 0
+  while bench.forces() != Forces {} {
+    bench.tick()
+    ticks += 1
+  }
+
+  expect ticks == ticks_per_second / 5
+  expect after_moves([press, each(Move.heat_to_tool, :heat_whole)]).forces() == Forces {}
+}
+
 test "each control stops at its ends" {
   expect after_moves([Move.tool_left; 99]).tool == 0
   expect after_moves([Move.tool_right; 99]).tool == bench_length

@@ -109,7 +109,8 @@ test "hot glass droops when the turning slows, and comes back into line when it'
   expect drooped.outline().lowest() > 10 * mm
   expect 0 < slow.outline().lowest() < drooped.outline().lowest() / 2
   expect Glass.gather().after(4).outline().lowest() == 0
-  expect drooped.after(6, in_furnace).outline().lowest() < 1 * mm
+  turning = Forces { ..in_furnace, spin: each(ring.Spin.steady, :fast) }
+  expect drooped.after(6, turning).outline().lowest() < 1 * mm
 }
 
 test "a fast spin flings the piece wide and short" {

@@ -50,8 +50,8 @@ fn visit() -> u8 {
 
 test "each visit adds to the shelf, and begins with the next customer" {
   run_as_written()
-  expect visit() == 0 and visit() == 0
-  expect storage.load(home).pieces.map(piece => piece.order) == [:flask, :float]
+  expect visit() == 0 and visit() == 0 and visit() == 0
+  expect storage.load(home).pieces.map(piece => piece.order) == [:flask, :float, :vase]
 }
 
 test "a piece is saved even if the player leaves at once" {

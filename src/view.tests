@@ -69,6 +69,11 @@ test "the order can be changed only before the work begins" {
   expect game.press(backspace + "n").contains("Pear vase")
 }
 
+test "the shelf can't be opened in the middle of a piece" {
+  var game = Game.new()
+  expect game.press(" s").contains("Tool 28 mm")
+}
+
 fn held_key(cause: Cause) -> Str {
   match cause.held {
     some(:puff) => " "
