@@ -68,6 +68,26 @@ test "each stretch of wall is drawn in the color of its own temperature" {
   }
 }
 
+test "a wall is drawn as thick as it is there, with its emphasis" {
+  piece = heated_at_one_end().glass
+  camera = Camera.new(640, 128, :level)
+  var picture = Picture.new(640, 128, _ => gloom), frame = Frame.new((640, 128))
+  draw_glass(edit picture, camera, piece, List.filled(ring_count, rgb(200, 200, 200)), 0.0)
+  picture.paint(edit frame, false)
+  rows = frame.text().lines().map(line => line.char_list())
+  for index in 0..20 {
+    column = whole(camera.spot(piece.middle(index), 0).x)
+    lit = rows.sum(row => match row.get(column) {
+      some('█') => 2
+      some('▀' | '▄') => 1
+      else => 0
+    })
+
+    // There are two walls, and two pixels to the millimetre.
+    expect (F64(lit) - 4.0 * wall_emphasis * F64(piece.wall(index)) / F64(mm)).abs() <= 3.0
+  }
+}
+
 test "hotter glass glows brighter" (one: Heat, other: Heat) {
   (cool, hot) = (min(one, other), max(one, other))
   if cool >= 710 * degree {

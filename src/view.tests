@@ -6,6 +6,7 @@ import ./orders { Order }
 import ./shelf
 import ./ring
 import ./scene
+import ./outline { mm }
 import ./picture
 import ./glass
 
@@ -282,6 +283,53 @@ test "a failed save is on the screen until one works, which brings in any other 
   game.app.mark_saved(merged)
   expect game.screen().contains("Purse 66") and not game.screen().contains("Not saved")
   expect game.app.unsaved.is_empty()
+}
+
+fn last_dotted_column(screen: Str) -> Int? {
+  screen.lines()
+    .filter_map(line => line.char_list().find_last_where(char => char is '⠁'..='⣿'))
+    .max()
+}
+
+test "the dotted outline is this order's, at the bench and at the counter" {
+  var game = Game.new()
+  game.app.begin(each(Order.all))
+
+  // At 80 columns there are 4 mm to a column, and the pipe ends 8 columns in.
+  tip = 8 + game.app.order.design().outline().length() / (4 * mm)
+  expect last_dotted_column(game.press(" ")) is some(drawn) and (drawn - tip).abs() <= 1
+  expect last_dotted_column(game.press("\r")) is some(judged) and (judged - tip).abs() <= 1
+}
+
+test "the readout and the gauge measure the glass at their own place" {
+  var game = Game.new()
+  game.make(:flask)
+  (piece, screen) = (copy game.app.bench.glass, game.screen())
+  index = piece.ring_at(96 * mm) else panic("it's too short")
+  width = outline.in_mm(2 * (piece.outline().at(96 * mm)?.radius else 0))
+  expect screen.contains(
+    "Tool 96 mm: {piece.rings[index].heat / ring.degree}° soft   width {width} "
+  )
+  expect screen.contains("wall {outline.in_tenths(piece.wall(index))} ")
+
+  // A bar gains an eighth of its height with each 0.7 mm of wall.
+  gauge = screen.lines().first_where(line => line.contains("walls ")) else panic("there's no gauge")
+  bars = gauge.char_list()[8..]
+  expect bars.size == (piece.length() + 2 * mm) / (4 * mm)
+  for column, bar in bars {
+    wall = piece.wall(piece.ring_at(column * 4 * mm + 2 * mm) else panic("it's past the tip"))
+    expect Int(bar) - Int('▁') == min(wall / 700, 7)
+  }
+}
+
+test "the shelf shows the piece that was made, and not the one that was ordered" {
+  var game = Game.new()
+  game.make(each(Order.all))
+  game.app.order = :flask
+  rows = game.press("\rs").lines()[1..20].count(line => not line.is_blank())
+
+  // A piece of 200 mm would fill 18 rows.
+  expect (rows - game.app.bench.glass.length() * 18 / (200 * mm)).abs() <= 2
 }
 
 test "the shelf opens at the newest piece, and scrolls to the oldest" {
