@@ -4,7 +4,7 @@ part heeding
 import ./glass { Glass }
 import ./hazards { Hazard, Strain }
 import ./outline { mm }
-import ./ring { Forces, Spin, Tilt }
+import ./ring { Forces, Offset, Spin, Tilt }
 
 // The tool slides along this much of the bench, and the furnace stands just past it.
 pub const bench_length = 232 * mm
@@ -50,7 +50,7 @@ pub type Bench {
   pub readonly tilt: Tilt = :level,
   pub readonly depth: Depth = :out,
   // The distance from the pipe to the furnace, which follows `depth` as the piece slides.
-  pub readonly furnace_mouth: Int = furnace_distance,
+  pub readonly furnace_mouth: Offset = furnace_distance,
   // Time stands still until the first move that works the glass.
   pub readonly has_begun: Bool = false,
   puff_ticks: PressTicks = 0,

@@ -114,6 +114,9 @@ pub fn Glass.outline(self) -> Outline {
 
 // Lets one tick pass.
 pub fn Glass.tick(edit self, forces: Forces) {
+  // The screen undoes a tick that panics, so the game would stand still for good.
+  claim never panics
+
   // No ring gains or loses any glass.
   claim every index in 0..ring_count { @rings[index].glass == (old @rings)[index].glass }
 

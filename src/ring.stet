@@ -1,5 +1,5 @@
 // One hoop of the bubble, and how it heats, cools and flows.
-import ./outline { Radius, max_radius, mm }
+import ./outline { Radius, max_radius, max_reach, mm }
 
 const million = 1_000_000
 
@@ -45,10 +45,13 @@ pub table Spin | sag: Int {
   fast         | 0
 }
 
+// A distance from the end of the pipe, in either direction.
+pub type Offset = Int where -max_reach <= it <= max_reach
+
 // What's being done to the glass.
 pub data Forces {
   // The glass beyond this distance from the pipe is in the furnace.
-  furnace_mouth: Int? = none,
+  furnace_mouth: Offset? = none,
   is_blowing: Bool = false,
   tilt: Tilt = :level,
   spin: Spin = :steady,
