@@ -182,6 +182,8 @@ pub proof fn a_puff_adds_the_swelling(start: Ring, site: Site, forces: Forces) {
 
   puff = swelling(start.heat, site.wall)
   unblown = start.growth(site, Forces { ..forces, is_blowing: false }).0
+
+  // The puff adds to the rate of widening, and nothing else in the radius depends on it.
   prove start.growth(site, Forces { ..forces, is_blowing: true }).0 == unblown + puff
   widening_adds_up(start.radius, unblown, puff, min(site.x, pipe_grip) * 1000 / pipe_grip)
 }
@@ -196,7 +198,4 @@ proof fn widening_adds_up(radius: Int, rate: Int, extra: Int, freedom: Int) {
   spec gain = widened(radius, rate + extra, freedom) - widened(radius, rate, freedom)
   claim gain >= 0, (gain - 2) * million <= radius * extra
   claim if freedom == 1000 { (gain + 2) * million >= radius * extra }
-
-  prove radius * (rate + extra) * freedom == radius * rate * freedom + radius * extra * freedom
-  prove 0 <= radius * extra * freedom <= radius * extra * 1000
 }

@@ -96,8 +96,4 @@ proof fn shares_compare(
   require more * 1_000_000 >= radius * share, less * 1_000_000 <= other_radius * other_share
 
   claim more * other_radius >= less * radius
-
-  prove more * 1_000_000 * other_radius >= radius * share * other_radius
-  prove less * 1_000_000 * radius <= other_radius * other_share * radius
-  prove radius * other_radius * share >= radius * other_radius * other_share
 }
