@@ -18,7 +18,7 @@
 - The spin and the tilt stay as they're set. A puff or a pinch lasts a fifth of a second, and pressing faster doesn't make it stronger.
 - Soft glass slowly evens out its bumps and dents, except at the tip.
 - Steady or fast spinning brings a droop back into line, but only where the glass is soft.
-- A piece bursts if a soft wall under 0.7 mm is blown, stretched or spun fast. It cracks if any part stays under 350°, or if rigid glass is pinched. It falls if it goes on sagging past 45 mm, or stretching past 225 mm.
+- A piece bursts if a soft wall under 0.7 mm is blown, stretched or spun fast. It cracks if any part stays under 350°, or if rigid glass is pinched. While any of it is soft, it falls if it sags more than 45 mm with the spin slow or stopped, or if it's stretched or blown when it's over 225 mm long.
 - A warning names each key that has to be pressed, and how often, for the controls as they're set just then. It stops naming a key once that's done, and stays up until the strain has eased.
 - A broken or scrapped piece costs nothing, earns nothing and isn't shelved. A piece that's on the pipe when the player quits isn't kept.
 - Any piece that has been worked can be cracked off, even during a warning, and it's shelved even if it earns nothing.
@@ -26,5 +26,6 @@
 - The outline gets full marks if the area missed is within 5% of the order's, and none at 45%.
 - A verdict has up to three remarks on the outline, costliest first, and one on the worst wall.
 - The customers come in a fixed round, and any can be skipped or served again. A visit begins with the one after the last who was served.
+- After each save, the shelf shows what its file holds, which may include another game's pieces.
 - If the shelf's file can't be read, the game leaves it alone, says why and exits with 1.
 - If a save fails, the game says so, goes on, and tries again every five seconds and at the end. If that last try fails, it exits with 1.
