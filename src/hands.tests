@@ -147,6 +147,15 @@ pub fn warned_of(cause: Cause) -> Bench {
   hands.bench
 }
 
+// Returns a piece that's in no danger, but will soon sag if it isn't turned.
+pub fn stretched_and_hot() -> Bench {
+  var hands = Hands { bench: Bench.new() }
+  hands.heat(:heat_whole, 5)
+  hands.stretch_to(150)
+  hands.heat(:heat_whole, 4)
+  hands.bench
+}
+
 // Reads the keys that a warning names in brackets, as a player would.
 pub fn keys_named(warning: Str) -> List<Key> {
   var keys = List<Key>()

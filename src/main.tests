@@ -4,6 +4,9 @@ import sockets { FakeSignals }
 import system { FakeDisk, FakeEnv, FakeLog, FakeStdin, FakeStdout }
 import tasks
 import unix { FakeTerminal }
+import extra/tui
+import ./hands
+import ./hazards { Hazard }
 
 const home: Path = "/data/glassblower"
 
@@ -144,4 +147,66 @@ test "a shelf that can't be read is left alone" {
   io.save(storage.file_in(home), damaged)
   expect visit() == 1 and io.read_text(storage.file_in(home)) == damaged
   expect Log.lines.any(line => line.contains("can't read the shelf"))
+}
+
+// A time when the terminal takes no output, as on a bad connection.
+data Stall { from: MonotonicTime, until: MonotonicTime }
+
+type StallingTerminal { stalls: List<Stall> }
+
+StallingTerminal is Stdout {
+  forward write, flush
+
+  fn write_unbuffered(self, bytes: [u8], more_ms: Int) -> Stdout.write_unbuffered {
+    for stall in @stalls {
+      now = Clock.monotonic()
+      if stall.from <= now < stall.until and tasks.sleep(stall.until - now) is not :woke {
+        return :canceled
+      }
+    }
+
+    Player.look(Clock.monotonic(), bytes)
+    Stdout.write_unbuffered(bytes, more_ms)
+  }
+}
+
+shared port Player = Eyes { look, sights }
+
+// When the player saw a sag's warning, with its fuse burnt this far, and when they saw it fall.
+data Sights { warnings: List<(MonotonicTime, Size)> = [], fall: MonotonicTime? = none }
+
+type Eyes { screen: tui.Pane = tui.Pane.new(80, 24, 0), seen: Sights = Sights {} }
+
+fn Eyes.look(edit self, now: MonotonicTime, bytes: [u8]) {
+  _ = @screen.push(bytes)
+  for row in @screen.frame(0).text().lines() {
+    if row.contains(Hazard.slump.alarm) { @seen.warnings.push((now, row.count("█"))) }
+    if row.contains(Hazard.slump.obituary) and @seen.fall is none { @seen.fall = now }
+  }
+}
+
+fn Eyes.sights(self) -> Sights { @seen }
+
+// Leaves a hot piece to sag off the pipe, and returns what the player saw of that. Each stall is a
+// gap since the one before, and a length.
+fn sag_through(stalls: [(Duration, Duration)]) -> Sights {
+  var end = Clock.monotonic(), timed = List<Stall>()
+  for (gap, length) in stalls {
+    timed.push(Stall { from: end + gap, until: end + gap + length })
+    end += gap + length
+  }
+
+  var app = App { bench: hands.stretched_and_hot() }
+  Stdin.after(0s, "aa")
+  Stdin.after(end - Clock.monotonic() + 8s, "q")
+  with Player = Eyes {}, Stdout = StallingTerminal { stalls: timed } {
+    expect play(edit app, home) == 0
+    Player.sights()
+  }
+}
+
+test "a piece doesn't fall unseen while the terminal is taking no output" {
+  run_as_written()
+  seen = sag_through([(200ms, 25s)])
+  expect seen.fall is not none and not seen.warnings.is_empty()
 }
