@@ -180,7 +180,7 @@ type Eyes { screen: tui.Pane = tui.Pane.new(80, 24, 0), seen: Sights = Sights {}
 fn Eyes.look(edit self, now: MonotonicTime, bytes: [u8]) {
   _ = @screen.push(bytes)
   for row in @screen.frame(0).text().lines() {
-    if row.contains(Hazard.slump.alarm) { @seen.warnings.push((now, row.count("█"))) }
+    if row.contains(Hazard.slump.alarm) { @seen.warnings.push((now, 10 - row.count("░"))) }
     if row.contains(Hazard.slump.obituary) and @seen.fall is none { @seen.fall = now }
   }
 }
@@ -209,4 +209,27 @@ test "a piece doesn't fall unseen while the terminal is taking no output" {
   run_as_written()
   seen = sag_through([(200ms, 25s)])
   expect seen.fall is not none and not seen.warnings.is_empty()
+}
+
+// The fuse has to burn through each of its lengths, and take at least two seconds to.
+fn expect_whole_warning(seen: Sights) {
+  fall = seen.fall else panic("the game didn't go on")
+  var lengths = seen.warnings.map(((_, burnt)) => burnt)
+  lengths.dedup()
+  expect lengths == List.filled_by(10, index => index + 1)
+  expect fall - seen.warnings[0].0 >= 2s
+}
+
+test "a whole warning is seen, through short stalls and long ones, before it and during it" {
+  run_as_written()
+  expect_whole_warning(sag_through(List.filled(4, (each(100ms, 1s, 2s), each(300ms, 900ms, 3s)))))
+}
+
+type Tenths = Int where 0 <= it <= 30
+type Stalls = List<(Tenths, Tenths)> where it.size <= 6
+
+test "however the terminal stalls, a whole warning is seen before a piece falls" (stalls: Stalls) {
+  run_as_written()
+  set_time_limit(120s)
+  expect_whole_warning(sag_through(stalls.map(((gap, length)) => (100ms * gap, 100ms * length))))
 }
