@@ -13,7 +13,7 @@
 7. A piece that I've sold stays on my shelf, and I'm paid for it once.
 
 ## Other rules
-- Time stands still before the first move that works the glass, behind the help, and while the window is too small.
+- Time stands still before the first move that works the glass, behind the help, while the window is too small, and while the terminal is taking no output.
 - Puffing, pinching or tilting draws the piece out of the furnace, and sliding it in or out levels the pipe.
 - The spin and the tilt stay as they're set. A puff or a pinch lasts a fifth of a second, and pressing faster doesn't make it stronger.
 - Soft glass slowly evens out its bumps and dents, except at the tip.

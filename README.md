@@ -56,3 +56,4 @@ The glass's tick is proved never to panic. Elsewhere, indexes and arithmetic tha
 | app, view, main | The game's state, the choice of screen, and starting and saving |
 | workshop, counter, gallery, help | The four screens and their keys |
 | scene, picture, ink | Drawing |
+| display | Whether the terminal is keeping up |

@@ -7,6 +7,7 @@ import screen_io { ScreenIo }
 import terminal
 import extra/term_ui as ui
 import ./app { App }
+import ./display { Backlog, Output }
 import ./storage
 import ./view
 
@@ -35,11 +36,13 @@ fn autosave(edit app: App, home: Path) {
 fn run_on_screen(edit app: App, home: Path) -> ui.Ending {
   has_shades = terminal.palette(:output) is :ansi256 | :true_color
   options = ui.Options { uses_mouse: false }
-  (ending, received) = terminal.full_screen(time_to_stop, screen => with ScreenIo = screen.io() {
-    ui.run(edit app, options, (edit draft, edit provider) => with ui.View = edit provider {
-      view.show(edit draft, has_shades)
-      autosave(edit draft, home)
-    })
+  (ending, received) = terminal.full_screen(time_to_stop, screen => {
+    with Output = Backlog.new(), ScreenIo = screen.io(), ScreenIo = display.Watched {} {
+      ui.run(edit app, options, (edit draft, edit provider) => with ui.View = edit provider {
+        view.show(edit draft, has_shades, is_behind: Output.is_behind())
+        autosave(edit draft, home)
+      })
+    }
   })
 
   // If a signal stopped the program, it exits by that signal once main has returned.

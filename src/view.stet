@@ -11,8 +11,9 @@ const min_columns = 80
 const min_rows = 20
 
 // This runs again after every key or timer, so change the state only inside a handler, such as
-// `if ui.is_pressed(…)` or `if ui.every(…)`.
-pub fn show(edit app: App, has_shades: Bool) {
+// `if ui.is_pressed(…)` or `if ui.every(…)`. `is_behind` is true while the terminal has yet to
+// take an earlier frame.
+pub fn show(edit app: App, has_shades: Bool, is_behind: Bool) {
   if ui.is_pressed(:char('q')) { ui.quit() }
   ui.with_size((columns, rows) => ui.column(height: :fill, style: ink.page, () => {
     // A warning might not fit on a smaller screen, so the glass waits.
@@ -27,7 +28,7 @@ pub fn show(edit app: App, has_shades: Bool) {
       (some(:shelf(selected)), _) => gallery.show(edit app, selected, has_shades)
       (some(:help), _) => help.show(edit app)
       (none, some(sale)) => counter.show(edit app, sale, has_shades)
-      (none, none) => workshop.show(edit app, has_shades)
+      (none, none) => workshop.show(edit app, has_shades, is_behind)
     }
   }))
 }

@@ -26,7 +26,9 @@ fn Game.new(size: (Int, Int) = (80, 24)) -> Game {
 }
 
 fn Game.frame(edit self) -> Frame {
-  @session.render((edit provider) => with ui.View = edit provider { show(edit @app, true) })
+  @session.render((edit provider) => with ui.View = edit provider {
+    show(edit @app, true, is_behind: false)
+  })
 }
 
 fn Game.screen(edit self) -> Text { @frame().text() }

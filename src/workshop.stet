@@ -25,9 +25,10 @@ const moves: List<(Key, Move)> = [
   (:char('d'), :spin_faster),
 ]
 
-// Time passes only while this screen is shown, so a warning can't run out behind another.
-pub fn show(edit app: App, has_shades: Bool) {
-  if ui.every("tick", 1s / ring.ticks_per_second) { app.tick() }
+// Time passes only while this screen is shown and the terminal is keeping up with it, so a warning
+// can't run out unseen.
+pub fn show(edit app: App, has_shades: Bool, is_behind: Bool) {
+  if ui.every("tick", 1s / ring.ticks_per_second) and not is_behind { app.tick() }
   for (key, move) in moves {
     if ui.is_pressed(key) { app.bench.apply(move) }
   }
