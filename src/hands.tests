@@ -168,6 +168,24 @@ pub fn keys_named(warning: Str) -> List<Key> {
   keys
 }
 
+// Reads what a warning says not to do, as a player would, and returns whether that covers a move.
+pub fn is_ruled_out(move: Move, warning: Str, bench: Bench) -> Bool {
+  var after = copy bench
+  after.apply(move)
+  banned = warning.cut_text("Don't").1 else ""
+  is_reheated = bench.glass.ring_at(bench.tool) is some(at) and bench.glass.rings[at].is_soft()
+  [
+    banned.contains("puff") and move is :puff,
+    banned.contains("pinch") and move is :pinch
+      and not (banned.contains("until it's reheated") and is_reheated),
+    banned.contains("tilt down") and after.tilt is :down,
+    banned.contains("spin fast") and after.spin is :fast,
+    warning.contains("Keep it turning") and after.spin is :stopped,
+    warning.contains("Keep the spin steady") and after.spin is not :steady,
+    warning.contains("Leave it in the furnace") and after.depth is not :whole,
+  ].has(true)
+}
+
 pub data Gesture { move: Move?, quarter_seconds: Int where 0 <= it <= 16 }
 pub type Gestures = List<Gesture> where it.size <= 20
 

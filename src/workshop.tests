@@ -1,10 +1,18 @@
 // The player in these tests knows only the words of a warning, and which key makes which move.
-import ./hands { Cause, Gestures, keys_named, moves_in, warned_of }
+import ./hands { Cause, Gesture, Gestures, is_ruled_out, keys_named, moves_in, warned_of }
 import ./ring { ticks_per_second }
 
 const slowest_reaction = 3 * ticks_per_second / 2
 
 type Reaction = Int where 1 <= it <= slowest_reaction
+
+fn press_keys_in(edit bench: Bench, words: Str) {
+  for key in keys_named(words) {
+    (_, move) =
+      moves.first_where(((bound, _)) => bound == key) else panic("it names no key of ours")
+    bench.apply(move)
+  }
+}
 
 // Makes these moves, one to a tick, but reads each warning once, when it has been up for `reaction`
 // ticks. The player then presses the keys that it names, and no others until the warnings have
@@ -15,11 +23,7 @@ fn play_with_care(edit bench: Bench, plan: [Move?], reaction: Reaction) {
     for hazard in bench.warnings() {
       if bench.strain(hazard).warned_ticks != reaction { continue }
       is_waiting = true
-      for key in keys_named(warning(bench, hazard)) {
-        (_, move) =
-          moves.first_where(((bound, _)) => bound == key) else panic("it names no key of ours")
-        bench.apply(move)
-      }
+      press_keys_in(edit bench, warning(bench, hazard))
     }
 
     if bench.warnings().is_empty() { is_waiting = false }
@@ -67,4 +71,46 @@ test "a warning says to let go of any key that would break the piece" {
   cause = each(Cause.blown_thin, :blown_long, :pinched_cold)
   words = if cause.held is some(:puff) { "Don't puff" } else { "Don't pinch" }
   expect warning(warned_of(cause), cause.hazard).contains(words)
+}
+
+// Returns the bench just after its warning was heeded, as late as it may be.
+fn heeded_late(cause: Cause) -> Bench {
+  var bench = warned_of(cause)
+  for _ in 1..slowest_reaction {
+    if cause.held is some(move) { bench.apply(move) }
+    bench.tick()
+  }
+
+  press_keys_in(edit bench, warning(bench, cause.hazard))
+  bench
+}
+
+// Goes on working for as long as a warning is up, and makes each gesture unless it says not to.
+fn work_on(take start: Bench, hazard: Hazard, gestures: [Gesture]) -> Bench {
+  var bench = start
+  for gesture in gestures {
+    is_allowed =
+      gesture.move is some(move) and not is_ruled_out(move, warning(bench, hazard), bench)
+    for step in moves_in([gesture]) {
+      if not bench.warnings().has(hazard) { return bench }
+      if is_allowed and step is some(made) { bench.apply(made) }
+      bench.tick()
+    }
+  }
+
+  bench
+}
+
+fn for_seconds(seconds: Int, move: Move) -> Gesture {
+  Gesture { move, quarter_seconds: 4 * seconds }
+}
+
+test "a thin piece doesn't burst from a spin or a tilt that its warning allowed" {
+  next = for_seconds(1, each(Move.spin_faster, :tilt_down))
+  expect work_on(heeded_late(:blown_thin), :burst, [next]).loss is none
+}
+
+test "a stiff piece doesn't crack from a pinch that its warning allowed once it was reheated" {
+  gestures = [Gesture { move: :heat_whole, quarter_seconds: each(1..=16) }, for_seconds(4, :pinch)]
+  expect work_on(heeded_late(:pinched_cold), :crush, gestures).loss is none
 }
