@@ -114,3 +114,21 @@ test "a stiff piece doesn't crack from a pinch that its warning allowed once it 
   gestures = [Gesture { move: :heat_whole, quarter_seconds: each(1..=16) }, for_seconds(4, :pinch)]
   expect work_on(heeded_late(:pinched_cold), :crush, gestures).loss is none
 }
+
+test "once a warning is heeded, no two moves that it allows can break the piece that way" {
+  cause = each(Cause.all)
+  start = heeded_late(cause)
+  for first in Move.all {
+    for second in Move.all {
+      gestures = [Gesture { move: first, quarter_seconds: 1 }, for_seconds(2, second)]
+      expect work_on(start, cause.hazard, gestures).loss != cause.hazard
+    }
+  }
+}
+
+test "a player who keeps to a warning's words can go on working" (
+  cause: Cause,
+  gestures: Gestures,
+) {
+  expect work_on(heeded_late(cause), cause.hazard, gestures).loss != cause.hazard
+}
