@@ -19,7 +19,7 @@
 - Soft glass slowly evens out its bumps and dents, except at the tip.
 - Steady or fast spinning brings a droop back into line, but only where the glass is soft.
 - A piece bursts if a soft wall under 0.7 mm is blown, stretched or spun fast. It cracks if any part stays under 350°, or if rigid glass is pinched. While any of it is soft, it falls if it sags more than 45 mm with the spin slow or stopped, or if it's stretched or blown when it's over 225 mm long.
-- A warning names each key that has to be pressed, and how often, for the controls as they're set just then. It stops naming a key once that's done, and stays up until the strain has eased.
+- A warning names each key that has to be pressed, and how often, for the controls as they're set just then. It stops naming a key once that's done, and stays up until the strain has eased. Until then it rules out every move that would add to the strain, and one that's made anyway burns on from where the fuse is.
 - A broken or scrapped piece costs nothing, earns nothing and isn't shelved. A piece that's on the pipe when the player quits isn't kept.
 - Any piece that has been worked can be cracked off, even during a warning, and it's shelved even if it earns nothing.
 - The pay is the price times the marks for the outline times the marks for the walls, rounded down. Time and temperature don't count.

@@ -21,7 +21,7 @@ It needs a window of at least 80 by 20, and looks best in a larger one with true
 
 **Your first flask.** Press `↓`, and when the piece is 140 mm long, press `↑` to level the pipe. Move the tool to 96 mm, press `f`, and wait five seconds for the far end to turn pale yellow. Hold Space until the bulb fills the outline, and press Enter. Each of the seven orders shows a method like this one.
 
-**If a warning appears,** press the keys that it names and let go of the rest.
+**If a warning appears,** press the keys that it names and let go of the rest. Keep to what it says until it has gone.
 
 The shelf is saved in `$XDG_DATA_HOME/glassblower/shelf.json`, or else in `~/.local/share/glassblower/shelf.json`.
 

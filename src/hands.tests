@@ -173,14 +173,11 @@ pub fn is_ruled_out(move: Move, warning: Str, bench: Bench) -> Bool {
   var after = copy bench
   after.apply(move)
   banned = warning.cut_text("Don't").1 else ""
-  is_reheated = bench.glass.ring_at(bench.tool) is some(at) and bench.glass.rings[at].is_soft()
   [
     banned.contains("puff") and move is :puff,
-    banned.contains("pinch") and move is :pinch
-      and not (banned.contains("until it's reheated") and is_reheated),
+    banned.contains("pinch until this has gone") and move is :pinch,
     banned.contains("tilt down") and after.tilt is :down,
     banned.contains("spin fast") and after.spin is :fast,
-    warning.contains("Keep it turning") and after.spin is :stopped,
     warning.contains("Keep the spin steady") and after.spin is not :steady,
     warning.contains("Leave it in the furnace") and after.depth is not :whole,
   ].has(true)

@@ -15,13 +15,13 @@ pub const breaking_strain = 1000
 pub const fair_warning = 2 * ring.ticks_per_second
 
 // `builds` and `eases` are the strain that's gained or lost in a tick. A warning begins with
-// `alarm` and ends with `caution`, and between them it names any controls that have to be changed.
-pub table Hazard | builds: Size | eases: Size | alarm: Str               | caution: Str                          | obituary: Str {
-  burst          | 25           | 10          | "Thin enough to burst!"  | "Don't puff."                         | "It burst: the wall was too thin."
-  chill          | 6            | 50          | "Cold enough to crack!"  | "Leave it in the furnace."            | "It got too cold, and cracked."
-  crush          | 25           | 5           | "Stiff enough to crack!" | "Don't pinch it until it's reheated." | "It cracked: cold glass can't be pinched."
-  slump          | 16           | 25          | "Sagging off the pipe!"  | "Keep it turning."                    | "It sagged right off the pipe."
-  tear           | 16           | 25          | "Long enough to fall!"   | "Don't puff."                         | "It stretched too far, and fell."
+// `alarm`.
+pub table Hazard | builds: Size | eases: Size | alarm: Str               | obituary: Str {
+  burst          | 25           | 10          | "Thin enough to burst!"  | "It burst: the wall was too thin."
+  chill          | 6            | 50          | "Cold enough to crack!"  | "It got too cold, and cracked."
+  crush          | 25           | 5           | "Stiff enough to crack!" | "It cracked: cold glass can't be pinched."
+  slump          | 16           | 25          | "Sagging off the pipe!"  | "It sagged right off the pipe."
+  tear           | 16           | 25          | "Long enough to fall!"   | "It stretched too far, and fell."
 }
 
 // Returns the ring that the hazard threatens, or none if it isn't a threat just now.

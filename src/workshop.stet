@@ -9,7 +9,7 @@ import ./ink { plain, strong, tinted }
 import ./orders { Design }
 import ./outline { Section, in_mm, in_tenths, mm }
 import ./picture { Light, Picture, rgb, whole }
-import ./ring { degree }
+import ./ring { Spin, Tilt, degree }
 import ./scene { Camera }
 
 const moves: List<(Key, Move)> = [
@@ -108,7 +108,22 @@ fn banner(edit frame: Frame, row: Int, text: Str, style: Style) {
 }
 
 fn warning(bench: Bench, hazard: Hazard) -> Text {
-  "{hazard.alarm} {bench.remedy(hazard).map(fix => "{fix.words} ").join("")}{hazard.caution}"
+  fixes = bench.remedy(hazard).map(fix => "{fix.words} ").join("")
+  "{hazard.alarm} {fixes}{caution(hazard, bench.tilt, bench.spin)}"
+}
+
+// Strain is slow to ease, so a warning rules out all that would add to it. To fit on one row, it
+// leaves out a setting that it's already asking to have changed.
+table caution(hazard: Hazard, tilt: Tilt, spin: Spin) -> Str {
+  :burst | :down | :fast => "Don't puff."
+  :burst | :down | _     => "Don't puff or spin fast."
+  :burst | _     | :fast => "Don't puff or tilt down."
+  :burst | _     | _     => "Don't puff, tilt down or spin fast."
+  :chill | _     | _     => "Leave it in the furnace."
+  :crush | _     | _     => "Heat it. Don't pinch until this has gone."
+  :slump | _     | _     => "Keep the spin steady."
+  :tear  | :down | _     => "Don't puff."
+  :tear  | _     | _     => "Don't puff or tilt down."
 }
 
 // Each warning has a row of its own, with a fuse that shows how near the piece is to breaking.
@@ -190,7 +205,7 @@ fn tool_readout(bench: Bench, design: Design) -> List<Run> {
 fn width_at(shape: outline.Outline, x: Size) -> Int { in_mm(2 * (shape.at(x)?.radius else 0)) }
 
 fn pipe_readout(bench: Bench, design: Design) -> List<Run> {
-  dial = "●".repeat(Int(bench.spin)) + "○".repeat(ring.Spin.all.size - 1 - Int(bench.spin))
+  dial = "●".repeat(Int(bench.spin)) + "○".repeat(Spin.all.size - 1 - Int(bench.spin))
   stance = if bench.depth is :out { bench.tilt.name } else { "in the furnace" }
   [
     plain("Length {in_mm(bench.glass.length())} mm"),

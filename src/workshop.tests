@@ -105,12 +105,12 @@ fn for_seconds(seconds: Int, move: Move) -> Gesture {
   Gesture { move, quarter_seconds: 4 * seconds }
 }
 
-test "a thin piece doesn't burst from a spin or a tilt that its warning allowed" {
+test "a thin piece's warning rules out a fast spin and a stretch" {
   next = for_seconds(1, each(Move.spin_faster, :tilt_down))
   expect work_on(heeded_late(:blown_thin), :burst, [next]).loss is none
 }
 
-test "a stiff piece doesn't crack from a pinch that its warning allowed once it was reheated" {
+test "a stiff piece's warning rules out a pinch, even once it's reheated" {
   gestures = [Gesture { move: :heat_whole, quarter_seconds: each(1..=16) }, for_seconds(4, :pinch)]
   expect work_on(heeded_late(:pinched_cold), :crush, gestures).loss is none
 }
@@ -131,4 +131,16 @@ test "a player who keeps to a warning's words can go on working" (
   gestures: Gestures,
 ) {
   expect work_on(heeded_late(cause), cause.hazard, gestures).loss != cause.hazard
+}
+
+test "every warning fits on the smallest screen, however the controls are set" {
+  var bench = Bench.new()
+  for spin in [Move.spin_slower, :spin_slower] + List.filled(each(0..4), Move.spin_faster) {
+    bench.apply(spin)
+  }
+
+  bench.apply(each(Move.tilt_down, :tilt_up, :heat_whole))
+
+  // The fuse and the margins take 13 columns.
+  expect tui.display_width(warning(bench, each(Hazard.all))) + 13 <= 80
 }
