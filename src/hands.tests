@@ -147,6 +147,18 @@ pub fn warned_of(cause: Cause) -> Bench {
   hands.bench
 }
 
+// Returns a bench that warns of cold by the pipe, and also of this cause's hazard at the far end,
+// which was kept hot and is now being stretched.
+pub fn also_cold(cause: Cause) -> Bench {
+  var hands = Hands { bench: warned_of(cause) }
+  hands.bench.apply(:tilt_up)
+  hands.place_tool(hands.bench.glass.length() / mm * 2 / 3)
+  hands.bench.apply(:heat_to_tool)
+  hands.hold_until_warned(none, :chill)
+  hands.hold_until_warned(:tilt_down, cause.hazard)
+  hands.bench
+}
+
 // Returns a piece that's in no danger, but will soon sag if it isn't turned.
 pub fn stretched_and_hot() -> Bench {
   var hands = Hands { bench: Bench.new() }

@@ -1,5 +1,7 @@
 // The player in these tests knows only the words of a warning, and which key makes which move.
-import ./hands { Cause, Gesture, Gestures, is_ruled_out, keys_named, moves_in, warned_of }
+import ./hands {
+  Cause, Gesture, Gestures, also_cold, is_ruled_out, keys_named, moves_in, warned_of,
+}
 import ./ring { ticks_per_second }
 
 const slowest_reaction = 3 * ticks_per_second / 2
@@ -143,4 +145,15 @@ test "every warning fits on the smallest screen, however the controls are set" {
 
   // The fuse and the margins take 13 columns.
   expect tui.display_width(warning(bench, each(Hazard.all))) + 13 <= 80
+}
+
+test "pressing the keys of two warnings, from the top down, saves a piece that's cold and long" {
+  var bench = also_cold(:stretched_long)
+  expect bench.warnings() == [:chill, :tear]
+  for words in bench.warnings().map(hazard => warning(bench, hazard)) {
+    press_keys_in(edit bench, words)
+  }
+
+  for _ in rest(20) { bench.tick() }
+  expect bench.loss is none
 }
