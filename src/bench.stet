@@ -64,6 +64,8 @@ pub type Bench {
   claim if @loss is some(cause) {
     @strains[Int(cause)].warned_ticks >= 2 * ring.ticks_per_second
   }
+  // The pipe is level in the furnace.
+  claim @depth is :out or @tilt is :level
   // Nothing that's done at the bench adds any glass or takes any away.
   claim every method {
     every index in 0..glass.ring_count {

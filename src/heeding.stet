@@ -21,6 +21,28 @@ pub fn after_heeding(start: Bench, hazard: Hazard, ticks: Size) -> Bench {
   bench
 }
 
+// Makes the presses that two warnings name. The player reads both before pressing any.
+pub fn after_heeding_both(start: Bench, first: Hazard, second: Hazard) -> Bench {
+  // Whichever comes first, neither warning's keys undo the other's, so neither has more to ask.
+  claim if start.loss is none
+      and first != second
+      and start.strain(first).is_warning()
+      and start.strain(second).is_warning() {
+    result.remedy(first).is_empty() and result.remedy(second).is_empty()
+  }
+
+  var bench = copy start
+  for fix in start.remedy(first) {
+    for _ in 0..fix.presses { bench.apply(fix.move) }
+  }
+
+  for fix in start.remedy(second) {
+    for _ in 0..fix.presses { bench.apply(fix.move) }
+  }
+
+  bench
+}
+
 spec fn is_in_time(bench: Bench, hazard: Hazard) -> Bool {
   hazard is not :chill
     and bench.loss is none

@@ -22,10 +22,10 @@ fn press_keys_in(edit bench: Bench, words: Str) {
 fn play_with_care(edit bench: Bench, plan: [Move?], reaction: Reaction) {
   var is_waiting = false
   for step in plan {
-    for hazard in bench.warnings() {
-      if bench.strain(hazard).warned_ticks != reaction { continue }
+    due = bench.warnings().filter(hazard => bench.strain(hazard).warned_ticks == reaction)
+    for words in due.map(hazard => warning(bench, hazard)) {
       is_waiting = true
-      press_keys_in(edit bench, warning(bench, hazard))
+      press_keys_in(edit bench, words)
     }
 
     if bench.warnings().is_empty() { is_waiting = false }
@@ -156,4 +156,22 @@ test "pressing the keys of two warnings, from the top down, saves a piece that's
 
   for _ in rest(20) { bench.tick() }
   expect bench.loss is none
+}
+
+test "cold and another warning can be heeded in either order, however soon the second follows" {
+  cause = each(Cause.stretched_long, :stretched_thin)
+  start = also_cold(cause)
+  expect start.warnings().has(:chill) and start.warnings().has(cause.hazard)
+  for (first, second) in [(Hazard.chill, cause.hazard), (cause.hazard, Hazard.chill)] {
+    for delay in 0..slowest_reaction {
+      var bench = copy start
+      press_keys_in(edit bench, warning(start, first))
+      for _ in 0..delay { bench.tick() }
+      press_keys_in(edit bench, warning(start, second))
+
+      // Any warning that comes up after these is heeded too.
+      play_with_care(edit bench, rest(20), 1)
+      expect bench.loss is none
+    }
+  }
 }
