@@ -14,7 +14,7 @@
 
 ## Other rules
 - Time stands still before the first move that works the glass, behind the help, while the window is too small, and while the terminal is taking no output.
-- Puffing, pinching or tilting draws the piece out of the furnace, and sliding it in or out levels the pipe.
+- Puffing, pinching or tilting draws the piece out of the furnace, and sliding it in or out levels the pipe. But `↑` does nothing while the piece is all the way in and the warning of cold is up, since another warning may have asked for it.
 - The spin and the tilt stay as they're set. A puff or a pinch lasts a fifth of a second, and pressing faster doesn't make it stronger.
 - Soft glass slowly evens out its bumps and dents, except at the tip.
 - Steady or fast spinning brings a droop back into line, but only where the glass is soft.

@@ -115,6 +115,10 @@ pub fn Bench.apply(edit self, move: Move) {
   if @loss is not none { return }
   if move is not :tool_left | :tool_right { @has_begun = true }
 
+  // Sliding in has levelled the pipe, so a tilt that another warning asked for would only undo the
+  // cure for cold.
+  if move is :tilt_up and @depth is :whole and @strain(:chill).is_warning() { return }
+
   // There's no room to work in the furnace, so these moves draw the piece out.
   if move is :puff | :pinch | :tilt_up | :tilt_down { @depth = :out }
 
