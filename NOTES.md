@@ -2,6 +2,10 @@
 
 ## Open questions
 - Should smoothing count against rule 3? Soft glass evens out its bumps and dents, with or without a puff, so a dent can widen faster than a thinner wall beside it. Make the gourd, heat it all for 4 s, and puff for one: the ring at 53 mm (1168°, wall 2.5 mm) widens by 23.7%, and the waist at 68 mm (1153°, wall 4.2 mm) by 24.1%. The waist would have widened by 3.5% with no puff. For now the rule is about what the puff adds, and the physics is unchanged.
+- Should a save put back pieces that have gone from the file? If shelf.json is deleted, or replaced by an older copy, during a game, the next sale drops the missing pieces from the shelf and the purse without a word, despite rule 7. For now the file is believed, so deleting it clears the shelf. The game could instead write back all that it was showing.
+- Should a wall's flaw count by its area? Each of the 32 rings counts the same, though in a flask the largest has 11 times the surface of the smallest. So a small flaw at the tip costs as much as a broad one on the bulb, and "sounder" in rule 5 means ring by ring.
+- Is rule 2 meant this strictly? A rigid ring keeps its radius, length and bend, but a soft neighbor can still change it a little. Its wall thinned by 1.5% when the next ring was blown, and a rigid stretch of a flask was skewed by 2% when the neck sagged, since slices stay upright.
+- Should the game ask the terminal to confirm each frame? It stops when the terminal takes no more output, but can't see what's waiting in a buffer on the way, as in ssh. There a warning can still arrive late. Asking would hang on a terminal that doesn't answer.
 
 ## What must always hold
 1. Blowing only spreads the glass I already have. Nothing that I do adds any or takes any away.

@@ -15,9 +15,9 @@ It needs a window of at least 80 by 20, and looks best in a larger one with true
 | `↓` `↑` | Tilt down to stretch the piece, or up to shorten it |
 | `a` `d` | Spin slower (it droops) or faster (it flares) |
 | Enter | Crack it off and hear the verdict |
-| Backspace | Start over with a fresh lump |
+| Backspace | Start over with a fresh lump. After a verdict, that's `r` |
 | `n`, `s` | Between pieces, go to the next order, or look at the shelf |
-| `?`, `q` | Help, and quit |
+| `?`, `q` | Help at the bench, and quit |
 
 **Your first flask.** Press `↓`, and when the piece is 140 mm long, press `↑` to level the pipe. Move the tool to 96 mm, press `f`, and wait five seconds for the far end to turn pale yellow. Hold Space until the bulb fills the outline, and press Enter. Each of the seven orders shows a method like this one.
 
@@ -28,18 +28,19 @@ The shelf is saved in `$XDG_DATA_HOME/glassblower/shelf.json`, or else in `~/.lo
 ## What's proved
 The bubble is a row of 32 rings. These hold for every call that returns.
 - **Blowing only spreads the glass.** Nothing at the bench changes how much glass a ring has, and its wall is that glass divided by its surface. That the surface matches the outline is only tested.
-- **Cold glass holds its shape.** Whatever is done at the bench, a ring at 700° or less keeps its radius, its length and its bend.
+- **Cold glass holds its shape.** Whatever is done at the bench, a ring at 700° or less keeps its radius, its length and its bend. Soft glass beside it can still skew it, or change its wall, a little.
 - **Hot, thin walls swell first,** apart from the 24 mm next to the pipe, which the pipe steadies. In any tick, a puff adds at least as large a share to the radius of a hotter, thinner ring, give or take 2 micrometres, unless that ring is at the limits of 2 mm or 160 mm across. It never narrows a ring, and it does widen such a ring at 800° or more, if that's at least 10 mm across with a wall of 10 mm or less. This is about what the puff adds: the same tick may also stretch, flare, pinch or smooth the glass.
 - **Nothing breaks without warning.** A piece is only lost to a hazard whose warning has been raised for 40 ticks in a row, which is two seconds. Each hazard threatens just when NOTES.md says, given the piece's measured length, droop and walls. That a threat which goes on does break the piece, that the warning is on the screen, and that 40 ticks take two seconds on the clock, are only tested.
-- **Heeding a warning saves the piece.** If you make the moves that a warning asks for within a second and a half, and then let go, that hazard never breaks the piece, whatever caused it. That leaves out the warning of cold, which is only tested. So is the match between a warning's words and those moves.
-- **A closer, sounder piece never earns less.** For one order, a piece with no more outline missed in all, and no more flaws in its walls in all, is paid at least as much. At each slice, the miss is exactly what lies in one outline and not the other, and a wall that's nearer the sound range never counts as more flawed. Taking the slices and adding them up are only tested, against a plain model.
+- **Heeding a warning saves the piece.** If you make the moves that a warning asks for within a second and a half, and then let go, that hazard never breaks the piece, whatever caused it. That leaves out the warning of cold, which is only tested. So is the match between a warning's words and those moves. If two warnings are up, neither one's moves undo the other's, in either order.
+- **A closer, sounder piece never earns less.** For one order, a piece with no more outline missed in all, and no more flaws in its walls in all, is paid at least as much. Each ring's wall counts the same, whatever its size. At each slice, the miss is exactly what lies in one outline and not the other, and a wall that's nearer the sound range never counts as more flawed. Taking the slices and adding them up are only tested, against a plain model.
 - **Short pay comes with remarks.** The pay is the price times the two marks, and the verdict has a remark just when that's less than the price. What the remarks say is only tested.
 - **A piece is paid for once.** Cracking off judges the glass on the pipe against the order, shelves its outline and its marks, and adds that pay to the purse. It does nothing to a piece that's untouched, broken or already sold. Giving each piece a new id, which is random, is only tested. Adding a piece to the shelf keeps all the others, and adding it again changes neither the shelf nor the purse.
 
 ## What's only tested
 - Each order's method earns at least 85% of its price, and an unworked lump earns nothing.
 - Each remark is true of the spot that it marks, and the costliest come first. This is tried on pieces that were pinched, and worked in many random steps.
-- A player who reads each warning once, within a second and a half, presses the keys that it names and then lets go, never loses a piece. This is tried for every cause, and in random play.
+- A player who reads each warning once, within a second and a half, presses the keys that it names and then lets go, never loses a piece. This is tried for every cause, and in random play. Nor is it lost to that hazard if they go on with moves that the warning doesn't rule out.
+- If the terminal stops taking output, the glass waits, so a whole warning is still drawn before the piece is lost.
 - The shelf's file survives crashes, disk faults and several games saving at once. A piece is saved as soon as it's sold, and a failed save is tried again every five seconds and at the end.
 - The screens and the keys, including each wall's color and thickness, and the built program with 5,000 pieces on the shelf.
 
