@@ -1,34 +1,38 @@
 # Notes
 
 ## Open questions
-- Should smoothing count against rule 3? Soft glass evens out its bumps and dents, with or without a puff, so a dent can widen faster than a thinner wall beside it. Make the gourd, heat it all for 4 s, and puff for one: the ring at 53 mm (1168°, wall 2.5 mm) widens by 23.7%, and the waist at 68 mm (1153°, wall 4.2 mm) by 24.1%. The waist would have widened by 3.5% with no puff. For now the rule is about what the puff adds, and the physics is unchanged.
-- Should a save put back pieces that have gone from the file? If shelf.json is deleted, or replaced by an older copy, during a game, the next sale drops the missing pieces from the shelf and the purse without a word, despite rule 7. For now the file is believed, so deleting it clears the shelf. The game could instead write back all that it was showing.
-- Should a wall's flaw count by its area? Each of the 32 rings counts the same, though in a flask the largest has 11 times the surface of the smallest. So a small flaw at the tip costs as much as a broad one on the bulb, and "sounder" in rule 5 means ring by ring.
-- Is rule 2 meant this strictly? A rigid ring keeps its radius, length and bend, but a soft neighbor can still change it a little. Its wall thinned by 1.5% when the next ring was blown, and a rigid stretch of a flask was skewed by 2% when the neck sagged, since slices stay upright.
-- Should the game ask the terminal to confirm each frame? It stops when the terminal takes no more output, but can't see what's waiting in a buffer on the way, as in ssh. There a warning can still arrive late. Asking would hang on a terminal that doesn't answer.
+- May `t` do nothing for a moment in the furnace? The warnings of cold and of melting can be up together, and name `F` and `t`. `F` puts the torch out, so a `t` after it would light it again and draw the piece out, and the piece would be lost despite rule 4. For now rule 4 wins: `t` does nothing while the piece is in the furnace and the warning of melting is up, or all the way in and the warning of cold is up.
 
 ## What must always hold
 1. Blowing only spreads the glass I already have. Nothing that I do adds any or takes any away.
-2. Cold glass holds its shape, whatever I do to it.
-3. Hot, thin walls swell first: a puff adds the larger share to the ring that's hotter and thinner. The pipe steadies the 24 mm next to it, so glass there swells less, and no ring gets wider than 160 mm or narrower than 2 mm.
-4. Nothing bursts, cracks or falls unless I've had a warning on the screen, and time to act on it. If I do what it says within a second and a half, the piece is saved, whatever the cause.
-5. A closer, sounder piece never earns less.
+2. Cold glass holds its shape, whatever I do to it: a rigid ring keeps its radius, its length and its bend. No more is promised, so a soft neighbor may skew it or change its wall a little.
+3. Hot, thin walls swell first: a puff adds the larger share to the ring that's hotter and thinner. Smoothing doesn't count as swelling. The pipe steadies the 24 mm next to it, so glass there swells less, and no ring gets wider than 160 mm or narrower than 2 mm.
+4. Nothing bursts, cracks, melts or falls unless I've had a warning on the screen, and time to act on it. If I do what it says within a second and a half, the piece is saved, whatever the cause, with the torch or the air on, and when several warnings are up. The terminal isn't asked to confirm frames, so a buffer on the way, as in ssh, can still make a warning late.
+5. A closer, sounder piece never earns less. Each ring's wall counts the same, whatever its size.
 6. If I'm paid less than the full price, the verdict points to where I missed.
-7. A piece that I've sold stays on my shelf, and I'm paid for it once.
+7. A piece that I've sold stays on my shelf, and I'm paid for it once. The saved shelf is believed, and deleting it starts afresh, even during a game.
+8. The torch and the air change only heat, and only within 20 mm of the tool, though heat then spreads as usual. The torch never cools any glass, and the air never warms any.
+9. A piece made without the torch and the air turns out and earns exactly as it did before they came, and a shelf from then still opens.
 
 ## Other rules
-- Time stands still before the first move that works the glass, behind the help, while the window is too small, and while the terminal is taking no output.
+- Time stands still before the first move that works the glass, behind the help and the question about quitting, while the window is too small, and while the terminal is taking no output.
 - Puffing, pinching or tilting draws the piece out of the furnace, and sliding it in or out levels the pipe. But `↑` does nothing while the piece is all the way in and the warning of cold is up, since another warning may have asked for it.
+- The torch and the air each stay on until their key is pressed again, and follow the tool. Turning one on turns the other off, starts time and draws the piece out of the furnace. Sliding in turns both off, and a fresh lump has both off. Puffing, pinching, tilting and spinning leave them on.
+- Each is strongest under the tool, and fades to nothing 20 mm to either side, measured to a ring's middle. Within three seconds, the torch takes a 4 mm wall from 600° to 1000°, and the air takes one from 1100° to rigid. Thinner walls change faster.
 - The spin and the tilt stay as they're set. A puff or a pinch lasts a fifth of a second, and pressing faster doesn't make it stronger.
 - Soft glass slowly evens out its bumps and dents, except at the tip.
 - Steady or fast spinning brings a droop back into line, but only where the glass is soft.
-- A piece bursts if a soft wall under 0.7 mm is blown, stretched or spun fast. It cracks if any part stays under 350°, or if rigid glass is pinched. While any of it is soft, it falls if it sags more than 45 mm with the spin slow or stopped, or if it's stretched or blown when it's over 225 mm long.
+- A piece bursts if a soft wall under 0.7 mm is blown, stretched or spun fast. It cracks if any part stays under 350°, whether it was left to cool or the air chilled it, or if rigid glass is pinched. It melts through if the torch is lit, and the glass under the tool is over 1050° with a wall under 1.5 mm. While any of it is soft, it falls if it sags more than 45 mm with the spin slow or stopped, or if it's stretched or blown when it's over 225 mm long.
 - A warning names each key that has to be pressed, and how often, for the controls as they're set just then. It stops naming a key once that's done, and stays up until the strain has eased. Until then it rules out every move that would add to the strain, and one that's made anyway burns on from where the fuse is.
-- A broken or scrapped piece costs nothing, earns nothing and isn't shelved. A piece that's on the pipe when the player quits isn't kept.
+- A broken or scrapped piece costs nothing, earns nothing and isn't shelved. A broken one is no longer measured, and only the keys that still do something are listed.
+- A piece that's on the pipe when the player quits isn't kept, so `q` asks first if it has been worked and isn't broken or sold. `y` quits, and any other key only goes back. Ctrl-C, Ctrl-Z and Ctrl-L still interrupt, suspend and redraw.
+- The order's dotted outline shows through whatever is in the picture, a wall included.
 - Any piece that has been worked can be cracked off, even during a warning, and it's shelved even if it earns nothing.
 - The pay is the price times the marks for the outline times the marks for the walls, rounded down. Time and temperature don't count.
 - The outline gets full marks if the area missed is within 5% of the order's, and none at 45%.
 - A verdict has up to three remarks on the outline, costliest first, and one on the worst wall.
+- A remark on width gives its worst spot that's more than 8 mm from both tips, the piece's and the order's, if it has such a spot. It says to torch it, and then to puff or pinch.
+- The pipette, the beads and the dumbbell follow the retort, and pay more than it does. Each one's method earns at least 85% of the price with no warning, and at least a fifth of the price less without the torch and the air.
 - The customers come in a fixed round, and any can be skipped or served again. A visit begins with the one after the last who was served.
 - After each save, the shelf shows what its file holds, which may include another game's pieces.
 - If the shelf's file can't be read, the game leaves it alone, says why and exits with 1.
