@@ -13,6 +13,29 @@ test "the method that each order shows earns most of its price" {
   expect judge(bench.glass, order.design()).pay * 100 >= order.design().price * 85
 }
 
+// The piece's length, the sums of its rings' radii, bends and heats, and its pay.
+fn fingerprint(order: Order) -> (Int, Int, Int, Int, Int) {
+  piece = made_by_the_method(order).glass
+  (
+    piece.length(),
+    piece.rings.sum(each => each.radius),
+    piece.rings.sum(each => each.bend),
+    piece.rings.sum(each => each.heat),
+    judge(piece, order.design()).pay,
+  )
+}
+
+// These figures were taken before there was a torch or any air.
+test fingerprint {
+  :flask    => (167085, 548540, 0, 24035712, 36)
+  :float    => (90047, 854053, 0, 35047010, 24)
+  :vase     => (131192, 755934, 0, 28695886, 34)
+  :vial     => (194485, 382650, 0, 32610934, 30)
+  :gourd    => (131250, 586791, 0, 32522274, 48)
+  :decanter => (134526, 685620, 0, 23195300, 65)
+  :retort   => (147278, 469489, 359732, 27261119, 76)
+}
+
 test "a lump earns nothing, and the wrong piece earns under half" {
   for wanted in Order.all {
     expect judge(Glass.gather(), wanted.design()).pay == 0
