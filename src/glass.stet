@@ -3,7 +3,7 @@
 part swelling
 
 import ./outline { Outline, Point, Radius, Section, mm }
-import ./ring { Forces, Ring, Site, degree }
+import ./ring { Forces, Jet, Ring, Site, degree }
 
 pub const ring_count = 32
 pub const pipe_radius = 8 * mm
@@ -150,4 +150,22 @@ fn Glass.smooth_radius(self, index: RingIndex) -> Radius {
   near_gap = here.length + if index == 0 { 0 } else { @rings[index - 1].length }
   far_gap = here.length + far.length
   (near_radius * far_gap + far.radius * near_gap) / (near_gap + far_gap)
+}
+
+// Beside the same tick without it, a jet changes nothing but heat, and only within 20 mm of where
+// it's aimed. The torch never cools a ring, and the air never warms one.
+pub proof fn a_jet_changes_only_nearby_heat(
+  piece: Glass,
+  forces: Forces,
+  jet: Jet,
+  tool: Size,
+  index: RingIndex,
+) {
+  claim if piece.after_tick(Forces { ..forces, jet_at: (jet, tool) }) returns aimed
+      and piece.after_tick(Forces { ..forces, jet_at: none }) returns left {
+    (on, off) = (aimed.rings[index], left.rings[index])
+    on == Ring { ..off, heat: on.heat }
+      and (on.heat == off.heat or (piece.middle(index) - tool).abs() < 20 * mm)
+      and if jet is :torch { on.heat >= off.heat } else { on.heat <= off.heat }
+  }
 }

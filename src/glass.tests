@@ -1,5 +1,6 @@
 import ./hands { made_by_the_method }
 import ./orders { Order }
+import ./ring { Jet }
 
 test "a fresh gather is a small, straight lump with even walls" {
   lump = Glass.gather()
@@ -127,6 +128,51 @@ test "a pinch narrows and chills only the spot under the tool" {
   expect pinched.rings[2] == left_alone.rings[2]
 }
 
+// The piece with the same wall and the same heat all over.
+fn Glass.evened(self, wall: Size, degrees: Int) -> Glass {
+  Glass {
+    rings: List.filled_by(ring_count, index => Ring {
+      ..@rings[index],
+      glass: @surface(index) * wall,
+      heat: degrees * degree,
+    }),
+  }
+}
+
+fn Glass.heat_at(self, x: Size) -> Int { @rings[@ring_at(x) else panic("it's past the tip")].heat }
+
+test "in three seconds, the torch takes a 4 mm wall from 600° to 1000°, and the air sets it" {
+  piece = made_by_the_method(each(Order.all)).glass
+  (cool, hot) = (piece.evened(4 * mm, 600), piece.evened(4 * mm, 1100))
+
+  // Soft glass can creep a little, so the last few millimetres may leave the tool.
+  for x in 0..piece.length() - 2 * mm by 4 * mm {
+    expect cool.after(3, Forces { jet_at: (Jet.torch, x) }).heat_at(x) >= 1000 * degree
+    expect hot.after(3, Forces { jet_at: (Jet.air, x) }).heat_at(x) <= 700 * degree
+  }
+}
+
+// How many thousandths of a degree a jet changes each ring by in one tick.
+fn Glass.felt(self, jet: Jet, x: Size) -> List<Int> {
+  (aimed, left) = (@after_tick(Forces { jet_at: (jet, x) }), @after_tick(Forces {}))
+  List.filled_by(ring_count, index => (aimed.rings[index].heat - left.rings[index].heat).abs())
+}
+
+test "a jet is strongest under the tool, and fades to nothing 20 mm to either side" {
+  lump = Glass.gather().evened(4 * mm, 800)
+  felt = lump.felt(each(Jet.all), lump.middle(12))
+
+  // These rings are 2 mm apart.
+  expect felt[..=2].sum() == 0 and felt[22..].sum() == 0
+  for away in 1..=10 { expect felt[12 - away] == felt[12 + away] < felt[11 + away] }
+}
+
+test "a jet changes a thinner wall faster" {
+  jet = each(Jet.all)
+  felt = [1, 2, 4, 8].map(wall => Glass.gather().evened(wall * mm, 800).felt(jet, 25 * mm)[12])
+  expect felt[0] > felt[1] > felt[2] > felt[3] > 0
+}
+
 type Millimetres = Int where 0 <= it <= 250
 
 data Handling {
@@ -135,6 +181,7 @@ data Handling {
   tilt: ring.Tilt,
   spin: ring.Spin,
   pinch_at: Millimetres?,
+  jet_at: (Jet, Millimetres)?,
 }
 
 type Handlings = List<Handling> where it.size <= 12
@@ -146,6 +193,7 @@ fn Handling.forces(self) -> Forces {
     tilt: @tilt,
     spin: @spin,
     pinch_at: @pinch_at.map(at => at * mm),
+    jet_at: @jet_at.map(((jet, at)) => (jet, at * mm)),
   }
 }
 
@@ -178,7 +226,10 @@ test "the walls that a player sees hold the glass that was gathered" (handlings:
 
 test "a cold piece keeps its outline, however it's handled" (handling: Handling) {
   cold = Glass.gather().after(4, blowing).after(2, Forces { spin: :stopped }).after(20)
-  forces = Forces { ..handling.forces(), furnace_mouth: none }
+
+  // The furnace or the torch would soften it.
+  jet_at = if handling.jet_at is some((:torch, _)) { none } else { handling.forces().jet_at }
+  forces = Forces { ..handling.forces(), furnace_mouth: none, jet_at }
   expect cold.after(3, forces).outline() == cold.outline()
 }
 

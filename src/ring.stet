@@ -48,6 +48,9 @@ pub table Spin | sag: Int {
 // A distance from the end of the pipe, in either direction.
 pub type Offset = Int where -max_reach <= it <= max_reach
 
+// What the tool can play on the glass: a flame, or cold air.
+pub type Jet = torch | air
+
 // What's being done to the glass.
 pub data Forces {
   // The glass beyond this distance from the pipe is in the furnace.
@@ -57,6 +60,8 @@ pub data Forces {
   spin: Spin = :steady,
   // Where the tool is squeezing the glass, if it is.
   pinch_at: Size? = none,
+  // The jet that's on, if one is, and where it's aimed.
+  jet_at: (Jet, Size)? = none,
 }
 
 // What a ring feels of the rest of the bubble.
@@ -74,8 +79,10 @@ pub data Site {
 // The furnace's heat fades in over this distance on each side of its mouth.
 pub const furnace_fringe = 12 * mm
 
-// The tool squeezes the glass this far to each side, and can't close it any further than this.
-pub const pinch_reach = 20 * mm
+// A pinch or a jet is felt this far to each side of the tool.
+const tool_reach = 20 * mm
+
+// A pinch can't close the glass any further than this.
 const pinched_radius = 5 * mm
 
 // The pipe steadies the glass that's this close to it.
@@ -92,7 +99,7 @@ pub fn Ring.after_tick(self, site: Site, forces: Forces) -> Ring {
   claim result.glass == @glass
   claim if @heat <= 700 * degree { result == Ring { ..self, heat: result.heat } }
 
-  heat = next_heat(@heat, site, forces)
+  heat = after_jet(next_heat(@heat, site, forces), site, forces)
   soft = softness(@heat)
   if soft == 0 { return Ring { ..self, heat } }
 
@@ -139,7 +146,12 @@ fn Ring.next_bend(self, site: Site, spin: Spin) -> Size {
 
 fn share_pinched(x: Size, forces: Forces) -> Share {
   tool = forces.pinch_at else return 0
-  away = min((x - tool).abs(), pinch_reach) * 1000 / pinch_reach
+  share_near(x, tool)
+}
+
+// The tool is strongest on the glass that's under it, and fades to nothing at its reach.
+fn share_near(x: Size, tool: Size) -> Share {
+  away = min((x - tool).abs(), tool_reach) * 1000 / tool_reach
   near = 1000 - away * away / 1000
   near * near / 1000
 }
@@ -152,6 +164,17 @@ fn next_heat(heat: Heat, site: Site, forces: Forces) -> Heat {
   conducted = (site.neighbors_heat - heat) / 25
   chilled_by_tool = (heat - room_heat) * share_pinched(site.x, forces) * 3 / million
   heat + gained - lost + conducted - chilled_by_tool
+}
+
+// The torch draws the glass toward the furnace's heat, and the air toward the room's. This comes
+// after the tick's other heating, so that a torch in the furnace's mouth can't overshoot.
+fn after_jet(heat: Heat, site: Site, forces: Forces) -> Heat {
+  (jet, tool) = forces.jet_at else return heat
+  near = share_near(site.x, tool)
+  match jet {
+    :torch => heat + (furnace_heat - heat) * near * 2 / 5 / (site.wall + 6 * mm)
+    :air => heat - (heat - room_heat) * near / 10 / (site.wall + 6 * mm)
+  }
 }
 
 fn share_in_furnace(x: Size, forces: Forces) -> Share {
