@@ -4,7 +4,7 @@ part heeding
 import ./glass { Glass }
 import ./hazards { Hazard, Strain }
 import ./outline { mm }
-import ./ring { Forces, Offset, Spin, Tilt }
+import ./ring { Forces, Jet, Offset, Spin, Tilt }
 
 // The tool slides along this much of the bench, and the furnace stands just past it.
 pub const bench_length = 232 * mm
@@ -25,6 +25,8 @@ pub type Depth = out | to_tool | whole
 pub type Move =
   | heat_to_tool
   | heat_whole
+  | torch
+  | air
   | puff
   | pinch
   | tool_left
@@ -51,6 +53,8 @@ pub type Bench {
   pub readonly depth: Depth = :out,
   // The distance from the pipe to the furnace, which follows `depth` as the piece slides.
   pub readonly furnace_mouth: Offset = furnace_distance,
+  // The jet that's playing on the glass at the tool, if one is.
+  pub readonly jet: Jet? = none,
   // Time stands still until the first move that works the glass.
   pub readonly has_begun: Bool = false,
   puff_ticks: PressTicks = 0,
@@ -64,8 +68,8 @@ pub type Bench {
   claim if @loss is some(cause) {
     @strains[Int(cause)].warned_ticks >= 2 * ring.ticks_per_second
   }
-  // The pipe is level in the furnace.
-  claim @depth is :out or @tilt is :level
+  // In the furnace, the pipe is level, and the torch and the air are off.
+  claim @depth is :out or (@tilt is :level and @jet is none)
   // Nothing that's done at the bench adds any glass or takes any away.
   claim every method {
     every index in 0..glass.ring_count {
@@ -120,11 +124,13 @@ pub fn Bench.apply(edit self, move: Move) {
   if move is :tilt_up and @depth is :whole and @strain(:chill).is_warning() { return }
 
   // There's no room to work in the furnace, so these moves draw the piece out.
-  if move is :puff | :pinch | :tilt_up | :tilt_down { @depth = :out }
+  if move is :puff | :pinch | :tilt_up | :tilt_down | :torch | :air { @depth = :out }
 
   match move {
     :heat_to_tool => @slide(if @depth is :out { :to_tool } else { :out })
     :heat_whole => @slide(if @depth is :whole { :out } else { :whole })
+    :torch => @jet = if @jet is some(:torch) { none } else { :torch }
+    :air => @jet = if @jet is some(:air) { none } else { :air }
     :puff => @puff_ticks = press_ticks
     :pinch => @pinch_ticks = press_ticks
     :tool_left => @tool = max(@tool - tool_step, 0)
@@ -138,16 +144,20 @@ pub fn Bench.apply(edit self, move: Move) {
 
 fn Bench.slide(edit self, depth: Depth) {
   @depth = depth
-  (@tilt, @puff_ticks, @pinch_ticks) = (:level, 0, 0)
+  (@tilt, @jet, @puff_ticks, @pinch_ticks) = (:level, none, 0, 0)
 }
 
 pub fn Bench.forces(self) -> Forces {
+  // The glass feels just the jet that's on, wherever the tool is now.
+  claim if @jet is some(jet) { result.jet_at == (jet, @tool) } else { result.jet_at is none }
+
   Forces {
     furnace_mouth: if @furnace_mouth < furnace_distance { @furnace_mouth } else { none },
     is_blowing: @puff_ticks > 0,
     tilt: @tilt,
     spin: @spin,
     pinch_at: if @pinch_ticks > 0 { @tool } else { none },
+    jet_at: @jet.map(jet => (jet, @tool)),
   }
 }
 

@@ -1,4 +1,4 @@
-import ./hands { Cause, Gestures, fumbled, warned_of }
+import ./hands { Cause, Gestures, Hands, fumbled, warned_of }
 import ./ring { ticks_per_second }
 
 fn Bench.wait(edit self, seconds: Int) {
@@ -35,6 +35,78 @@ test "the piece slides into the furnace as far as the tool, or all the way, and 
 test "working the piece draws it out of the furnace, but turning it doesn't" {
   expect after_moves([:heat_whole, each(Move.puff, :pinch, :tilt_up, :tilt_down)]).depth is :out
   expect after_moves([:heat_whole, :spin_faster, :tool_left]).depth is :whole
+}
+
+test "the torch and the air each stay on until they're pressed again, and follow the tool" {
+  (move, jet) = each((Move.torch, Jet.torch), (Move.air, Jet.air))
+  var bench = after_moves([move])
+  expect bench.has_begun and Bench.new().jet is none
+  bench.wait(1)
+  bench.apply(:tool_right)
+  expect bench.forces() == Forces { jet_at: (jet, 32 * mm) }
+  bench.apply(move)
+  expect bench.forces() == Forces {}
+}
+
+test "turning one jet on turns the other off" {
+  expect after_moves([:torch, :air]).jet == :air and after_moves([:air, :torch]).jet == :torch
+}
+
+test "a jet draws the piece out of the furnace, and sliding in turns it off" {
+  (move, slide) = (each(Move.torch, :air), each(Move.heat_to_tool, :heat_whole))
+  (drawn_out, slid_in) = (after_moves([slide, move]), after_moves([move, slide]))
+  expect drawn_out.depth is :out and drawn_out.jet is not none
+  expect slid_in.depth is not :out and slid_in.jet is none
+}
+
+test "a piece can be puffed, pinched, tilted and spun with a jet on" {
+  move = each(Move.torch, :air)
+  work = each(Move.puff, :pinch, :tilt_up, :tilt_down, :spin_slower, :spin_faster)
+  both = Forces { ..after_moves([work]).forces(), jet_at: after_moves([move]).forces().jet_at }
+  expect after_moves([move, work]).forces() == both and after_moves([work, move]).forces() == both
+}
+
+fn Bench.degrees_at(self, at: Int) -> Int {
+  @glass.rings[@glass.ring_at(at * mm) else panic("it's past the tip")].heat / ring.degree
+}
+
+fn Bench.width_at(self, at: Int) -> Int {
+  2 * (@glass.outline().at(at * mm) else panic("it's past the tip")).radius
+}
+
+test "the torch softens one spot of a rigid tube, and a puff swells just that" {
+  var hands = Hands { bench: Bench.new() }
+  hands.stretch_to(140)
+  hands.wait(10)
+  hands.place_tool(72)
+  expect hands.bench.degrees_at(72) < 700
+  hands.heat(:torch, 3)
+  torched = copy hands.bench
+  expect torched.degrees_at(72) >= 1000
+  expect torched.degrees_at(32) < 700 and torched.degrees_at(112) < 700
+
+  hands.hold(:puff, 2, _ => false)
+  expect hands.bench.width_at(72) >= torched.width_at(72) + 4 * mm
+  expect hands.bench.width_at(32) == torched.width_at(32)
+}
+
+test "the air sets one spot of a hot lump, and a puff swells the rest" {
+  var hands = Hands { bench: after_moves([:heat_whole]) }
+  hands.wait(3)
+  hands.bench.apply(:air)
+  hands.wait(5)
+  chilled = copy hands.bench
+  expect chilled.tool == 28 * mm and chilled.forces().furnace_mouth is none
+  expect chilled.degrees_at(28) < 700 and chilled.glass.rings[glass.ring_count - 1].is_soft()
+
+  hands.hold(:puff, 1, _ => false)
+  expect hands.bench.width_at(48) > chilled.width_at(48) + 1 * mm
+
+  // Soft glass by the pipe lengthens, and carries the rigid rings a little way along. So the ring
+  // keeps its exact radius, and the place keeps the width that the readout shows.
+  index = chilled.glass.ring_at(28 * mm) else panic("it's past the tip")
+  expect hands.bench.glass.rings[index].radius == chilled.glass.rings[index].radius
+  expect outline.in_mm(hands.bench.width_at(28)) == outline.in_mm(chilled.width_at(28))
 }
 
 test "a puff is brief, and a fast keyboard doesn't make it stronger" {

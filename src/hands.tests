@@ -9,7 +9,7 @@ import ./ring { ticks_per_second }
 pub type Hands { pub bench: Bench }
 
 // Makes a move on every tick, until `is_done` or for this many seconds.
-fn Hands.hold(edit self, move: Move?, seconds: Int, is_done: fn(Bench) -> Bool) {
+pub fn Hands.hold(edit self, move: Move?, seconds: Int, is_done: fn(Bench) -> Bool) {
   for _ in 0..seconds * ticks_per_second {
     if is_done(@bench) { return }
     if move is some(held) { @bench.apply(held) }
@@ -17,20 +17,21 @@ fn Hands.hold(edit self, move: Move?, seconds: Int, is_done: fn(Bench) -> Bool) 
   }
 }
 
-fn Hands.wait(edit self, seconds: Int) { @hold(none, seconds, _ => false) }
+pub fn Hands.wait(edit self, seconds: Int) { @hold(none, seconds, _ => false) }
 
-fn Hands.place_tool(edit self, at: Int) {
+pub fn Hands.place_tool(edit self, at: Int) {
   @hold(:tool_right, 5, now => now.tool >= at * mm)
   @hold(:tool_left, 5, now => now.tool <= at * mm)
 }
 
-fn Hands.heat(edit self, move: Move, seconds: Int) {
+// Turns the furnace, the torch or the air on for this long, and then off again.
+pub fn Hands.heat(edit self, move: Move, seconds: Int) {
   @bench.apply(move)
   @wait(seconds)
   @bench.apply(move)
 }
 
-fn Hands.stretch_to(edit self, length: Int) {
+pub fn Hands.stretch_to(edit self, length: Int) {
   @hold(:tilt_down, 9, now => now.glass.length() >= length * mm)
   if @bench.tilt is :down { @bench.apply(:tilt_up) }
 }

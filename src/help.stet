@@ -9,6 +9,8 @@ import ./scene
 const lessons = [
   ("f", "Slide into the furnace as far as the tool, or out again."),
   ("F", "Slide all the way in. Do it now and then, or cold glass cracks."),
+  ("t", "Torch on or off. It heats just the spot under the tool."),
+  ("c", "Cold air on or off. It sets just the spot under the tool."),
   ("Space", "Puff. Hot, thin walls swell first, and get thinner as they do."),
   ("← →", "Move the tool. It also measures the glass that's under it."),
   ("p", "Pinch under the tool. This narrows that spot, and chills it."),

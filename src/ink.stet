@@ -28,7 +28,8 @@ pub fn line(take runs: List<Run>) { ui.styled_text(runs, wraps: false) }
 pub fn keys(pairs: [(Str, Str)]) -> List<Run> {
   var runs = List<Run>()
   for (key, meaning) in pairs {
-    runs.extend([strong(key, gold), tinted(" {meaning}   ", grey)])
+    if not runs.is_empty() { runs.push(plain("   ")) }
+    runs.extend([strong(key, gold), tinted(" {meaning}", grey)])
   }
 
   runs

@@ -65,6 +65,27 @@ test "the keys work the glass in real time" {
   expect game.press("f").contains("Pipe in the furnace")
 }
 
+test "t and c turn on the torch and the air, and the readout says which is on" {
+  var game = Game.new((80, 20))
+  expect game.press("t").contains("Pipe level   Torch lit")
+  expect game.press("c").contains("Pipe level   Cold air on") and game.app.bench.jet == :air
+  expect game.press("F").contains("Pipe in the furnace") and game.app.bench.jet is none
+  expect not game.screen().contains("Torch lit") and not game.screen().contains("air on")
+  expect game.press("t").contains("Pipe level   Torch lit")
+  _ = game.press(backspace)
+  expect not game.hold("", 5).contains("Torch lit") and game.app.bench == App {}.bench
+}
+
+test "the keys and the help list the torch and the air, and it all fits on the smallest screen" {
+  var game = Game.new((80, 20))
+  game.app.save_problem = "the disk is full"
+  screen = game.press(each("", "t", "caa"))
+  expect screen.contains("t torch   c air") and screen.contains("? help   q quit")
+  help = game.press("?")
+  expect help.contains("t  Torch") and help.contains("c  Cold air") and help.contains("? back")
+  expect not screen.contains("…") and not help.contains("…")
+}
+
 test "the order can be changed only before the work begins" {
   var game = Game.new()
   expect game.press("n").contains("Net float")

@@ -9,12 +9,14 @@ import ./ink { plain, strong, tinted }
 import ./orders { Design }
 import ./outline { Section, in_mm, in_tenths, mm }
 import ./picture { Light, Picture, rgb, whole }
-import ./ring { Spin, Tilt, degree }
+import ./ring { Jet, Spin, Tilt, degree }
 import ./scene { Camera }
 
 const moves: List<(Key, Move)> = [
   (:char('f'), :heat_to_tool),
   (:char('F'), :heat_whole),
+  (:char('t'), :torch),
+  (:char('c'), :air),
   (:char(' '), :puff),
   (:char('p'), :pinch),
   (:left, :tool_left),
@@ -48,20 +50,23 @@ pub fn show(edit app: App, has_shades: Bool, is_behind: Bool) {
   ink.line(ink.keys([
     ("f", "heat to tool"),
     ("F", "heat all"),
+    ("t", "torch"),
+    ("c", "air"),
     ("Space", "puff"),
     ("←→", "tool"),
     ("p", "pinch"),
-    ("↑↓", "tilt"),
   ]))
-  ink.line(ink.keys([("a d", "spin")]) + ways_on(app) + ink.keys([("?", "help"), ("q", "quit")]))
+  ink.line(ink.keys([("↑↓", "tilt"), ("a d", "spin")] + ways_on(app)))
 }
 
-fn ways_on(app: App) -> List<Run> {
-  if app.is_working() {
-    return ink.keys([("Enter", "crack it off"), ("Backspace", "start over")])
+fn ways_on(app: App) -> List<(Str, Str)> {
+  onward: List<(Str, Str)> = if app.is_working() {
+    [("Enter", "crack it off"), ("Backspace", "start over")]
+  } else {
+    [("n", "next order"), ("s", "shelf")]
   }
 
-  ink.keys([("n", "next order"), ("s", "shelf")])
+  onward + [("?", "help"), ("q", "quit")]
 }
 
 // The last row is the gauge of the walls, which lines up with the picture above it.
@@ -214,7 +219,16 @@ fn pipe_readout(bench: Bench, design: Design) -> List<Run> {
     setting("{dial} {bench.spin.name}", bench.spin is :steady),
     plain("   Pipe "),
     setting(stance, bench.depth is :out and bench.tilt is :level),
+    jet_readout(bench.jet),
   ]
+}
+
+fn jet_readout(jet: Jet?) -> Run {
+  match jet {
+    some(:torch) => strong("   Torch lit", ink.gold)
+    some(:air) => strong("   Cold air on", ink.blue)
+    none => plain("")
+  }
 }
 
 // A setting stands out while it's changing the glass.
