@@ -43,6 +43,7 @@ pub table Fix  | move: Move   | presses: Size | words: Str {
   speed_up     | :spin_faster | 1             | "Spin faster (d)."
   restart_spin | :spin_faster | 2             | "Spin faster (d twice)."
   reheat       | :heat_whole  | 1             | "Reheat it all (F)."
+  douse        | :torch       | 1             | "Put out the torch (t)."
 }
 
 pub type Bench {
@@ -109,6 +110,7 @@ pub fn Bench.remedy(self, hazard: Hazard) -> List<Fix> {
   }
 
   if hazard is :chill and @depth is not :whole { fixes.push(:reheat) }
+  if hazard is :melt and @jet is some(:torch) { fixes.push(:douse) }
   fixes
 }
 

@@ -102,11 +102,13 @@ pub table Cause  | hazard: Hazard | held: Move? {
   stretched_thin | :burst         | none
   spun_thin      | :burst         | none
   left_to_cool   | :chill         | none
+  aired_cold     | :chill         | none
   pinched_cold   | :crush         | :pinch
   spun_slowly    | :slump         | none
   not_spun       | :slump         | none
   stretched_long | :tear          | none
   blown_long     | :tear          | :puff
+  torched_thin   | :melt          | none
 }
 
 fn Hands.hold_until_warned(edit self, move: Move?, hazard: Hazard) {
@@ -131,6 +133,10 @@ pub fn warned_of(cause: Cause) -> Bench {
       hands.heat(:heat_whole, 4)
       hands.stretch_to(222)
     }
+    :melt => {
+      hands.bench = made_by_the_method(:flask)
+      hands.place_tool(120)
+    }
   }
 
   // This also gives any warning so far the time to pass.
@@ -140,6 +146,8 @@ pub fn warned_of(cause: Cause) -> Bench {
     :spun_thin => [:spin_faster]
     :spun_slowly => [:heat_whole, :spin_slower]
     :not_spun => [:spin_slower, :spin_slower]
+    :aired_cold => [:air]
+    :torched_thin => [:torch]
     :blown_thin | :left_to_cool | :pinched_cold | :blown_long => []
   }
 
@@ -193,6 +201,7 @@ pub fn is_ruled_out(move: Move, warning: Str, bench: Bench) -> Bool {
     banned.contains("spin fast") and after.spin is :fast,
     warning.contains("Keep the spin steady") and after.spin is not :steady,
     warning.contains("Leave it in the furnace") and after.depth is not :whole,
+    warning.contains("Keep the torch off") and after.jet is some(:torch),
   ].has(true)
 }
 

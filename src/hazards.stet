@@ -6,6 +6,8 @@ import ./ring { Forces, degree }
 
 pub const bursting_wall = 700
 pub const cracking_heat = 350 * degree
+const melting_heat = 1050 * degree
+const melting_wall = 1500
 const falling_drop = 45 * mm
 const tearing_length = 225 * mm
 
@@ -22,6 +24,7 @@ pub table Hazard | builds: Size | eases: Size | alarm: Str               | obitu
   crush          | 25           | 5           | "Stiff enough to crack!" | "It cracked: cold glass can't be pinched."
   slump          | 16           | 25          | "Sagging off the pipe!"  | "It sagged right off the pipe."
   tear           | 16           | 25          | "Long enough to fall!"   | "It stretched too far, and fell."
+  melt           | 20           | 25          | "Hot enough to melt!"    | "The torch melted a hole in it."
 }
 
 // Returns the ring that the hazard threatens, or none if it isn't a threat just now.
@@ -36,7 +39,8 @@ pub fn Hazard.threat(self, piece: Glass, forces: Forces) -> RingIndex? {
     :slump if forces.spin.sag > 0 and piece.outline().lowest() > falling_drop =>
       first_soft_ring(piece)
     :tear if is_pulled and piece.length() > tearing_length => first_soft_ring(piece)
-    :burst | :slump | :tear => none
+    :melt if forces.jet_at is some((:torch, x)) => melting_ring_at(piece, x)
+    :burst | :slump | :tear | :melt => none
   }
 }
 
@@ -56,6 +60,10 @@ spec fn is_threat(hazard: Hazard, piece: Glass, forces: Forces) -> Bool {
       forces.spin is :stopped | :slow and has_soft_glass and piece.outline().lowest() > 45 * mm
     :tear =>
       (forces.is_blowing or forces.tilt is :down) and has_soft_glass and piece.length() > 225 * mm
+    :melt => forces.jet_at is some((:torch, x))
+      and piece.ring_at(x) is some(index)
+      and piece.rings[index].heat > 1050 * degree
+      and piece.wall(index) < 3 * mm / 2
   }
 }
 
@@ -78,6 +86,15 @@ fn coldest_ring(piece: Glass) -> RingIndex? {
 fn stiff_ring_at(piece: Glass, x: Size) -> RingIndex? {
   index = try piece.ring_at(x)
   if piece.rings[index].is_soft() { none } else { index }
+}
+
+fn melting_ring_at(piece: Glass, x: Size) -> RingIndex? {
+  index = try piece.ring_at(x)
+  if piece.rings[index].heat > melting_heat and piece.wall(index) < melting_wall {
+    index
+  } else {
+    none
+  }
 }
 
 fn first_soft_ring(piece: Glass) -> RingIndex? { piece.rings.find_where(each => each.is_soft()) }

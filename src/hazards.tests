@@ -1,5 +1,5 @@
-import ./hands { Cause, Gestures, fumbled, warned_of }
-import ./ring { Spin, Tilt }
+import ./hands { Cause, Gestures, fumbled, made_by_the_method, warned_of }
+import ./ring { Jet, Spin, Tilt }
 
 fn threats(piece: Glass, forces: Forces) -> List<Hazard> {
   Hazard.all.filter(hazard => hazard.threat(piece, forces) is not none)
@@ -65,4 +65,27 @@ test "a pinch threatens just the rigid ring that's under the tool" (gestures: Ge
   }
 
   expect Hazard.crush.threat(piece, Forces { pinch_at: piece.length() }) is none
+}
+
+fn is_hot_and_thin(piece: Glass, x: Size) -> Bool {
+  piece.ring_at(x) is some(index)
+    and piece.rings[index].heat > 1050 * degree
+    and piece.wall(index) < 1500
+}
+
+test "a torched wall is in danger once it's heated past 1050°, or blown under 1.5 mm" {
+  (flask, lump) = (made_by_the_method(:flask).glass, Glass.gather())
+  heating = Forces { jet_at: (Jet.torch, 120 * mm) }
+  cross(:melt, flask, heating, piece => is_hot_and_thin(piece, 120 * mm))
+  blowing = Forces { jet_at: (Jet.torch, 40 * mm), is_blowing: true }
+  cross(:melt, lump, blowing, piece => is_hot_and_thin(piece, 40 * mm))
+}
+
+test "only the torch melts glass, and only the ring that it's aimed at" {
+  piece = warned_of(:torched_thin).glass
+  for x in 0..200 * mm by 4 * mm {
+    expect Hazard.melt.threat(piece, Forces { jet_at: (Jet.torch, x) })
+      == if is_hot_and_thin(piece, x) { piece.ring_at(x) } else { none }
+    expect threats(piece, Forces { jet_at: (Jet.air, x), furnace_mouth: 0 }).is_empty()
+  }
 }

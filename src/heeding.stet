@@ -58,6 +58,7 @@ spec fn Bench.is_safe_from(self, hazard: Hazard) -> Bool {
     :crush => (true, @pinch_ticks)
     :slump => (@spin.sag == 0, 0)
     :tear => (@tilt is not :down, @puff_ticks)
+    :melt => (@jet is not some(:torch), 0)
   }
 
   is_set_safely

@@ -267,6 +267,51 @@ test "a sold piece no longer cools or cracks" {
   expect game.hold(" ", 5).contains("Paid") and game.app.bench == sold
 }
 
+// Lets time pass until the screen shows this text, and returns how long that took.
+fn Game.wait_for(edit self, text: Str) -> Duration {
+  var waited = 0s
+  while not @screen().contains(text) {
+    expect waited < 30s
+    @session.advance(tick)
+    waited += tick
+  }
+
+  waited
+}
+
+fn torching_a_bulb() -> Game {
+  var game = Game.new((80, 20))
+  game.make(:flask)
+  expect game.press(right.repeat(6) + "t").contains("Tool 120 mm")
+  expect game.wait_for("Hot enough to melt! Put out the torch (t).") <= 6s
+  game
+}
+
+test "a torched bulb is saved by pressing t a second and a half after its warning" {
+  var game = torching_a_bulb()
+  _ = game.hold("", 30)
+  expect game.press("t").contains("Hot enough to melt! Keep the torch off.")
+  expect not game.hold("", 30).contains("melt") and game.press("\r").contains("Paid")
+}
+
+test "left alone, it melts through no sooner than two seconds later, and earns nothing" {
+  var game = torching_a_bulb()
+  expect game.wait_for("The torch melted a hole in it.") >= 2s
+  expect game.press("\r").contains("Purse 0") and game.app.shelf.pieces.is_empty()
+}
+
+test "the air makes a lump cold enough to crack, and the warning's key turns it off" {
+  var game = Game.new((80, 20))
+  _ = game.press("c")
+  _ = game.wait_for("Cold enough to crack!")
+  keys = hands.keys_named(game.warning(:chill))
+  _ = game.hold("", 30)
+  for key in keys { game.session.send_event(:key(key, :plain)) }
+  expect not game.screen().contains("air on") and game.app.bench.jet is none
+  for _ in 0..10 * ring.ticks_per_second { game.app.tick() }
+  expect game.app.bench.loss is none and game.app.bench.warnings().is_empty()
+}
+
 test "a piece is paid for once, and joins the shelf as it was made" {
   var game = Game.new()
   game.make(:flask)

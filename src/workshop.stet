@@ -129,6 +129,7 @@ table caution(hazard: Hazard, tilt: Tilt, spin: Spin) -> Str {
   :slump | _     | _     => "Keep the spin steady."
   :tear  | :down | _     => "Don't puff."
   :tear  | _     | _     => "Don't puff or tilt down."
+  :melt  | _     | _     => "Keep the torch off."
 }
 
 // Each warning has a row of its own, with a fuse that shows how near the piece is to breaking.

@@ -47,11 +47,15 @@ test "doing what a warning says saves the piece, however the controls were set" 
     [:spin_faster, :spin_faster],
   ]
   stances: List<Move?> = [none, :tilt_up, :tilt_down, :heat_to_tool, :heat_whole]
+
+  // A pinch can cool a melting wall before its warning is read. The torch then stays lit, and a
+  // second warning comes, which needs time to be heeded and to ease.
+  afterward = rest(if cause is :torched_thin { 12 } else { 9 })
   for spin in spins {
     for stance in stances {
       for held in [none, some(Move.puff), some(Move.pinch)] {
         var bench = copy start
-        plan = spin + [stance] + List.filled(slowest_reaction, held) + rest(9)
+        plan = spin + [stance] + List.filled(slowest_reaction, held) + afterward
         play_with_care(edit bench, plan, slowest_reaction)
         expect bench.loss is none and not bench.warnings().has(cause.hazard)
       }
@@ -141,6 +145,7 @@ test "every warning fits on the smallest screen, however the controls are set" {
     bench.apply(spin)
   }
 
+  bench.apply(each(Move.torch, :air, :tool_left))
   bench.apply(each(Move.tilt_down, :tilt_up, :heat_whole))
 
   // The fuse and the margins take 13 columns.
