@@ -1,7 +1,7 @@
 # Notes
 
 ## Open questions
-- May `t` do nothing for a moment in the furnace? The warnings of cold and of melting can be up together, and name `F` and `t`. `F` puts the torch out, so a `t` after it would light it again and draw the piece out, and the piece would be lost despite rule 4. For now rule 4 wins: `t` does nothing while the piece is in the furnace and the warning of melting is up, or all the way in and the warning of cold is up.
+- May one press of `t` do nothing? The warnings of cold and of melting can be up together, and name `F` and `t`. `F` puts the torch out, so a `t` after it would light it again and draw the piece out, and the piece would be lost despite rule 4. For now rule 4 wins: if a warning named `t` in the last two seconds, and sliding in has put the torch out since, the next `t` does nothing. A second press lights it.
 
 ## What must always hold
 1. Blowing only spreads the glass I already have. Nothing that I do adds any or takes any away.

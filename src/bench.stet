@@ -60,6 +60,8 @@ pub type Bench {
   pub readonly has_begun: Bool = false,
   puff_ticks: PressTicks = 0,
   pinch_ticks: PressTicks = 0,
+  // For how long the player may still be reaching for a `t` that a warning asked for.
+  douse_ticks: Size = 0,
   // There's one for each hazard.
   strains: Strains = List.filled(Hazard.all.size, Strain.new()),
   // What broke the piece, if it's broken.
@@ -125,6 +127,11 @@ pub fn Bench.apply(edit self, move: Move) {
   // cure for cold.
   if move is :tilt_up and @depth is :whole and @strain(:chill).is_warning() { return }
 
+  // Sliding in has put the torch out too, so the press that was to do that mustn't light it again.
+  is_late_douse = move is :torch and @jet is none and @douse_ticks > 0
+  if move is :torch | :air { @douse_ticks = 0 }
+  if is_late_douse { return }
+
   // There's no room to work in the furnace, so these moves draw the piece out.
   if move is :puff | :pinch | :tilt_up | :tilt_down | :torch | :air { @depth = :out }
 
@@ -145,9 +152,12 @@ pub fn Bench.apply(edit self, move: Move) {
 }
 
 fn Bench.slide(edit self, depth: Depth) {
+  if @is_told_to_douse() { @douse_ticks = hazards.fair_warning }
   @depth = depth
   (@tilt, @jet, @puff_ticks, @pinch_ticks) = (:level, none, 0, 0)
 }
+
+fn Bench.is_told_to_douse(self) -> Bool { @strain(:melt).is_warning() and @jet is some(:torch) }
 
 pub fn Bench.forces(self) -> Forces {
   // The glass feels just the jet that's on, wherever the tool is now.
@@ -206,4 +216,5 @@ pub fn Bench.tick(edit self) {
   @loss = Hazard.all.first_where(hazard => @strain(hazard).level >= hazards.breaking_strain)
   @puff_ticks = max(@puff_ticks - 1, 0)
   @pinch_ticks = max(@pinch_ticks - 1, 0)
+  @douse_ticks = if @is_told_to_douse() { hazards.fair_warning } else { max(@douse_ticks - 1, 0) }
 }

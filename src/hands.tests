@@ -168,6 +168,18 @@ pub fn also_cold(cause: Cause) -> Bench {
   hands.bench
 }
 
+// Returns a flask whose neck has gone cold while its bulb is being torched, once it warns of both.
+// The torch is lit when the neck is down to this many degrees, which decides which warning leads.
+pub fn cold_and_melting(degrees: Int) -> Bench {
+  var hands = Hands { bench: made_by_the_method(:flask) }
+  hands.place_tool(120)
+  hands.hold(none, 200, now => now.glass.rings.any(each => each.heat < degrees * ring.degree))
+  hands.bench.apply(:torch)
+  hands.hold_until_warned(none, :chill)
+  hands.hold_until_warned(none, :melt)
+  hands.bench
+}
+
 // Returns a piece that's in no danger, but will soon sag if it isn't turned.
 pub fn stretched_and_hot() -> Bench {
   var hands = Hands { bench: Bench.new() }

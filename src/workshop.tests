@@ -1,6 +1,7 @@
 // The player in these tests knows only the words of a warning, and which key makes which move.
 import ./hands {
-  Cause, Gesture, Gestures, also_cold, is_ruled_out, keys_named, moves_in, warned_of,
+  Cause, Gesture, Gestures, also_cold, cold_and_melting, is_ruled_out, keys_named, moves_in,
+  warned_of,
 }
 import ./ring { ticks_per_second }
 
@@ -178,5 +179,62 @@ test "cold and another warning can be heeded in either order, however soon the s
       play_with_care(edit bench, rest(20), 1)
       expect bench.loss is none
     }
+  }
+}
+
+test "cold and melting can be heeded in either order, however soon the second follows" {
+  start = cold_and_melting(each(355, 360, 365))
+  expect start.warnings() == [:chill, :melt]
+  for (first, second) in [(Hazard.chill, Hazard.melt), (Hazard.melt, Hazard.chill)] {
+    for delay in 0..=slowest_reaction - start.strain(second).warned_ticks {
+      var bench = copy start
+      press_keys_in(edit bench, warning(start, first))
+      for _ in 0..delay { bench.tick() }
+      press_keys_in(edit bench, warning(start, second))
+      for _ in rest(5) { bench.tick() }
+      expect bench.loss is none and bench.warnings().is_empty()
+      expect bench.jet is none and bench.depth is :whole
+    }
+  }
+}
+
+test "only the one t that a warning asked for is passed over, and only for two seconds" {
+  var bench = warned_of(:torched_thin)
+  bench.apply(each(Move.heat_whole, :heat_to_tool))
+  var later = copy bench
+  bench.apply(:torch)
+  expect bench.jet is none and bench.depth is not :out
+  bench.apply(:torch)
+  expect bench.jet == :torch and bench.depth is :out
+
+  for _ in rest(2) { later.tick() }
+  later.apply(:torch)
+  expect later.jet == :torch and later.depth is :out
+}
+
+test "a torch that was put out by t or c can be lit again at once, even during its warning" {
+  var bench = warned_of(:torched_thin)
+  bench.apply(each(Move.torch, :air))
+  bench.apply(:torch)
+  expect bench.jet == :torch
+}
+
+test "doing what a warning says saves the piece, with either jet playing anywhere on it" {
+  cause = each(Cause.all)
+  var start = warned_of(cause)
+  for _ in 0..start.tool / (4 * mm) { start.apply(:tool_left) }
+  while start.tool < start.glass.length() {
+    for jet in [Move.torch, :air] {
+      var bench = copy start
+      bench.apply(jet)
+      play_with_care(
+        edit bench,
+        List.filled(slowest_reaction, cause.held) + rest(15),
+        slowest_reaction,
+      )
+      expect bench.loss is none
+    }
+
+    for _ in 0..5 { start.apply(:tool_right) }
   }
 }
