@@ -4,9 +4,9 @@ import math { tau }
 import ./bench { Bench }
 import ./glass { Glass, pipe_radius, ring_count }
 import ./orders { Design }
-import ./outline { Outline, mm }
+import ./outline { Outline, Section, mm }
 import ./picture { Light, Picture, Spot, rgb, whole }
-import ./ring { Heat, Tilt, degree }
+import ./ring { Heat, Jet, Tilt, degree }
 
 // The part of the workshop that's always in view, and how much of its width is pipe.
 const view_width = 320 * mm
@@ -91,6 +91,7 @@ pub fn workshop(
   if bench.loss is none {
     lights = bench.glass.rings.map(each => glow(each.heat))
     draw_halo(edit picture, camera, bench.glass)
+    if bench.jet is some(jet) { draw_jet(edit picture, camera, bench, jet, clock) }
     draw_glass(edit picture, camera, bench.glass, lights, turns)
   }
 
@@ -154,6 +155,28 @@ fn draw_halo(edit picture: Picture, camera: Camera, piece: Glass) {
       opacity,
       camera.pixels(16 * mm),
     )
+  }
+}
+
+// The flame licks up from below the glass, and the air comes down on it from above. Each fans out
+// from a nozzle behind the tool's jaw, in streams that flicker.
+fn draw_jet(edit picture: Picture, camera: Camera, bench: Bench, jet: Jet, clock: Int) {
+  (side, thickness, at_nozzle, at_glass) = match jet {
+    :torch => (1, 3 * mm, rgb(80, 140, 255), rgb(255, 190, 60))
+    :air => (-1, 0, rgb(235, 250, 255), rgb(110, 200, 240))
+  }
+
+  shape = bench.glass.outline()
+  under_tool = shape.at(bench.tool) else Section { radius: pipe_radius }
+  nozzle = camera.spot(bench.tool, under_tool.drop + side * (under_tool.radius + 28 * mm))
+  for stream in -2..=2 {
+    x = bench.tool + stream * 7 * mm
+    section = shape.at(x) else under_tool
+    shortfall = (clock / 2 + stream * 2).floor_mod(3) * 3 * mm
+    end = camera.spot(x, section.drop + side * (section.radius + shortfall))
+    middle = Spot { x: (nozzle.x + end.x) / 2.0, y: (nozzle.y + end.y) / 2.0 }
+    picture.stroke(middle, end, camera.pixels(thickness), at_glass, 0.85)
+    picture.stroke(nozzle, middle, camera.pixels(thickness) / 2.0, at_nozzle, 0.85)
   }
 }
 

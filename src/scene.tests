@@ -111,3 +111,25 @@ test "shards end up on the floor" {
   picture.paint(edit frame, false)
   expect frame.text().lines().map(line => line.is_blank()) == List.filled(15, true) + [false]
 }
+
+test "the flame is drawn below the tool and the air above it, even without shades" {
+  (columns, rows) = each((80, 12), (200, 50))
+  (move, is_below) = each((Move.torch, true), (Move.air, false))
+  var bench = made_by_the_method(:flask)
+  for _ in 0..each(0, 10, 30) { bench.apply(:tool_right) }
+  before = drawn(bench, columns, rows).text().lines().map(line => line.pad_end(columns).char_list())
+  bench.apply(move)
+  after = drawn(bench, columns, rows).text().lines().map(line => line.pad_end(columns).char_list())
+
+  camera = Camera.new(columns, rows, :level)
+  var changed = 0
+  for row in 0..rows {
+    for column in 0..columns {
+      if before[row][column] == after[row][column] { continue }
+      changed += 1
+      expect (row >= rows / 2) == is_below and (camera.x_of(column) - bench.tool).abs() <= 24 * mm
+    }
+  }
+
+  expect changed >= 6
+}
