@@ -85,9 +85,10 @@ test "on the pieces that are ordered, a plainly thinner wall is seen to swell fi
     if piece.middle(first) < 24 * mm or one.heat < 800 * degree { continue }
     for second, other in piece.rings {
       if one.heat >= other.heat and piece.wall(first) + 1500 <= piece.wall(second) {
-        // The gourd's pinched waist fills in by itself, which isn't the puff's doing.
+        // The pinched waists of the gourd and the beads fill in by themselves, which isn't the
+        // puff's doing.
         filled = max(rested.rings[second].radius * 1000 / other.radius - 1000, 0)
-        expect swells[first] > swells[second] - if order is :gourd { filled } else { 0 }
+        expect swells[first] > swells[second] - if order is :gourd | :beads { filled } else { 0 }
       }
     }
   }

@@ -6,14 +6,20 @@ import ./orders { Order }
 import ./outline { mm }
 import ./ring { ticks_per_second }
 
-pub type Hands { pub bench: Bench }
+// `steps` has each move that was made, and a none for each tick.
+pub type Hands { pub bench: Bench, pub steps: List<Move?> = [] }
+
+fn Hands.step(edit self, step: Move?) {
+  if step is some(move) { @bench.apply(move) } else { @bench.tick() }
+  @steps.push(step)
+}
 
 // Makes a move on every tick, until `is_done` or for this many seconds.
 pub fn Hands.hold(edit self, move: Move?, seconds: Int, is_done: fn(Bench) -> Bool) {
   for _ in 0..seconds * ticks_per_second {
     if is_done(@bench) { return }
-    if move is some(held) { @bench.apply(held) }
-    @bench.tick()
+    if move is not none { @step(move) }
+    @step(none)
   }
 }
 
@@ -26,22 +32,28 @@ pub fn Hands.place_tool(edit self, at: Int) {
 
 // Turns the furnace, the torch or the air on for this long, and then off again.
 pub fn Hands.heat(edit self, move: Move, seconds: Int) {
-  @bench.apply(move)
+  @step(move)
   @wait(seconds)
-  @bench.apply(move)
+  @step(move)
 }
 
 pub fn Hands.stretch_to(edit self, length: Int) {
   @hold(:tilt_down, 9, now => now.glass.length() >= length * mm)
-  if @bench.tilt is :down { @bench.apply(:tilt_up) }
+  if @bench.tilt is :down { @step(:tilt_up) }
 }
 
 fn Hands.widen_to(edit self, move: Move, width: Int) {
   @hold(move, 6, now => 2 * now.glass.outline().widest() >= width * mm)
 }
 
+fn Hands.puff_to_length(edit self, length: Int) {
+  @hold(:puff, 12, now => now.glass.length() >= length * mm)
+}
+
+pub fn made_by_the_method(order: Order) -> Bench { following_the_method(order).bench }
+
 // Follows the method that the order shows.
-pub fn made_by_the_method(order: Order) -> Bench {
+pub fn following_the_method(order: Order) -> Hands {
   var hands = Hands { bench: Bench.new() }
   match order {
     :flask => {
@@ -91,9 +103,43 @@ pub fn made_by_the_method(order: Order) -> Bench {
       hands.heat(:heat_whole, 2)
       hands.hold(:spin_slower, 9, now => now.glass.outline().lowest() >= 28 * mm)
     }
+    :pipette => {
+      hands.place_tool(40)
+      hands.hold(:pinch, 3, _ => false)
+      hands.heat(:heat_whole, 4)
+      hands.stretch_to(150)
+      hands.place_tool(76)
+      hands.heat(:torch, 5)
+      hands.puff_to_length(174)
+    }
+    :beads => {
+      hands.stretch_to(115)
+      hands.heat(:heat_whole, 3)
+      hands.puff_to_length(140)
+      hands.place_tool(32)
+      hands.heat(:torch, 4)
+      hands.puff_to_length(156)
+      for waist in [108, 60] {
+        hands.place_tool(waist)
+        hands.heat(:torch, 2)
+        hands.hold(:pinch, 2, _ => false)
+      }
+    }
+    :dumbbell => {
+      hands.stretch_to(110)
+      hands.place_tool(56)
+      hands.heat(:heat_whole, 5)
+      hands.hold(:pinch, 4, _ => false)
+      hands.heat(:heat_whole, 3)
+      hands.heat(:air, 2)
+      hands.puff_to_length(128)
+      hands.place_tool(28)
+      hands.heat(:torch, 3)
+      hands.puff_to_length(148)
+    }
   }
 
-  hands.bench
+  hands
 }
 
 // Every way to lose a piece. `held` is the move that has to be kept up, if there is one.

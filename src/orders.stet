@@ -5,7 +5,17 @@ import ./outline { Outline, Point, Section, mm }
 pub const max_price = 1000
 
 // These names are saved on the shelf.
-pub type Order = flask | float | vase | vial | gourd | decanter | retort
+pub type Order =
+  | flask
+  | float
+  | vase
+  | vial
+  | gourd
+  | decanter
+  | retort
+  | pipette
+  | beads
+  | dumbbell
 
 type Form = cone(near_radius: Int, far_radius: Int) | ball(radius: Int)
 
@@ -18,7 +28,7 @@ pub data Design {
   title: Text,
   customer: Text,
   request: Text,
-  // A way to make it, which is shown at the bench.
+  // A way to make it, which is shown at the bench. It may take two lines.
   method: Text,
   price: Int where 0 < it <= max_price,
   parts: List<Part>,
@@ -111,6 +121,61 @@ fn design_of(order: Order) -> Design {
       droop: 28,
       tint: (185, 130, 235),
     }
+    :pipette => Design {
+      title: "Bulb pipette",
+      customer: "Ines the assayer",
+      request: "Slim as a reed, with one bulb in the middle to hold the measure.",
+      method: """
+        Pinch at 40 for 3 s. Heat it all for 4 s, stretch to 150 mm, and level.
+        Torch (t) at 76 for 5 s, put it out, and puff until it's 174 mm long.
+        """,
+      price: 90,
+      parts: [
+        part("tube", 0, 74, :cone(8, 9)),
+        part("bulb", 56, 114, :ball(20)),
+        part("spout", 94, 165, :cone(10, 8)),
+        part("tip", 154, 174, :ball(8)),
+      ],
+      thickest_wall: 10_000,
+      tint: (150, 235, 225),
+    }
+    :beads => Design {
+      title: "String of beads",
+      customer: "Madame Sorel",
+      request: "Three beads in a row, each a little plumper than the last.",
+      method: """
+        Stretch to 115 mm, heat it all 3 s, and puff to 140 mm long. Torch (t) at 32
+        for 4 s, then puff to 156. At 108 and then at 60, torch 2 s and pinch 2 s.
+        """,
+      price: 100,
+      parts: [
+        part("string", 0, 118, :cone(8, 11)),
+        part("first bead", 12, 62, :ball(17)),
+        part("middle bead", 62, 109, :ball(19)),
+        part("last bead", 108, 156, :ball(21)),
+      ],
+      thickest_wall: 6000,
+      tint: (240, 110, 110),
+    }
+    :dumbbell => Design {
+      title: "Glass dumbbell",
+      customer: "Hugo the strongman",
+      request: "Two balls on a slim stem. The crowd needn't know that it's hollow.",
+      method: """
+        Stretch to 110 mm, tool to 56. Heat it all 5 s, pinch 4 s, reheat 3 s, and air
+        (c) 2 s. Puff to 128 mm long. Torch (t) at 28 for 3 s, then puff to 148.
+        """,
+      price: 120,
+      parts: [
+        part("stub", 0, 30, :cone(8, 14)),
+        part("near ball", 10, 66, :ball(20)),
+        part("stem", 50, 105, :cone(8, 8)),
+        part("far ball", 89, 148, :ball(23)),
+      ],
+      thinnest_wall: 800,
+      thickest_wall: 10_000,
+      tint: (190, 215, 110),
+    }
   }
 }
 
@@ -161,5 +226,25 @@ test "a place is named for the part that's widest there" {
 }
 
 test "the customers come round again" {
-  expect Order.flask.next() is :float and Order.retort.next() is :flask
+  expect Order.flask.next() is :float and Order.dumbbell.next() is :flask
+}
+
+// The radii at which an outline stops widening, and those at which it starts to again.
+fn bulges_and_waists(order: Order) -> (List<Int>, List<Int>) {
+  var radii = order.design().outline().points.map(point => point.section.radius)
+  radii.dedup()
+  var bulges = List<Int>(), waists = List<Int>()
+  for at in 1..radii.size - 1 {
+    if radii[at - 1] < radii[at] and radii[at] > radii[at + 1] { bulges.push(radii[at]) }
+    if radii[at - 1] > radii[at] and radii[at] < radii[at + 1] { waists.push(radii[at]) }
+  }
+
+  (bulges, waists)
+}
+
+test "a pipette has one bulb, a dumbbell two balls and a string three beads, with slim glass between" {
+  (order, count) = each((Order.pipette, 1), (Order.dumbbell, 2), (Order.beads, 3))
+  (bulges, waists) = bulges_and_waists(order)
+  expect bulges.count(radius => radius > 15 * mm) == count
+  expect waists.all(radius => radius <= 11 * mm)
 }

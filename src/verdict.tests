@@ -1,4 +1,5 @@
-import ./hands { Gestures, fumbled, made_by_the_method }
+import ./bench { Bench, Move }
+import ./hands { Gestures, following_the_method, fumbled, made_by_the_method }
 import ./orders { Order }
 import ./ring { Forces }
 
@@ -11,6 +12,34 @@ test "the method that each order shows earns most of its price" {
   bench = made_by_the_method(order)
   expect bench.loss is none and bench.warnings().is_empty()
   expect judge(bench.glass, order.design()).pay * 100 >= order.design().price * 85
+}
+
+// Makes an order's moves at the same times, but for those that are left out. Returns the pay, and
+// whether there was ever a warning.
+fn replayed(order: Order, left_out: [Move]) -> (Int, Bool) {
+  var bench = Bench.new(), was_warned = false
+  for step in following_the_method(order).steps {
+    match step {
+      some(move) => if not left_out.has(move) { bench.apply(move) }
+      none => bench.tick()
+    }
+
+    if not bench.warnings().is_empty() { was_warned = true }
+  }
+
+  (if bench.loss is none { judge(bench.glass, order.design()).pay } else { 0 }, was_warned)
+}
+
+test "the last three methods raise no warning, and earn a fifth of the price less with no jet" {
+  order = each(Order.pipette, :beads, :dumbbell)
+  (price, (pay, was_warned)) = (order.design().price, replayed(order, []))
+  expect price > Order.retort.design().price and pay * 100 >= price * 85 and not was_warned
+  expect (pay - replayed(order, [:torch, :air]).0) * 5 >= price
+}
+
+test "the dumbbell's method needs each of the torch and the air" {
+  lost = replayed(:dumbbell, []).0 - replayed(:dumbbell, [each(Move.torch, :air)]).0
+  expect lost * 5 >= Order.dumbbell.design().price
 }
 
 // The piece's length, the sums of its rings' radii, bends and heats, and its pay.

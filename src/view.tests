@@ -93,6 +93,16 @@ test "the order can be changed only before the work begins" {
   expect game.press(backspace + "n").contains("Pear vase")
 }
 
+test "the pipette, the beads and the dumbbell follow the retort, and then the flask comes again" {
+  var game = Game.new((80, 20))
+  game.app.begin(:retort)
+  for title in ["Bulb pipette", "String of beads", "Glass dumbbell", "Long-necked flask"] {
+    screen = game.press("n")
+    expect screen.contains(title)
+    expect game.app.order.design().method.lines().all(line => screen.contains(line))
+  }
+}
+
 test "the shelf can't be opened in the middle of a piece" {
   var game = Game.new()
   expect game.press(" s").contains("Tool 28 mm")
@@ -409,7 +419,8 @@ test "the shelf opens at the newest piece, and scrolls to the oldest" {
     _ = game.press("\r")
   }
 
-  expect game.press("s" + right).contains("Drooping retort for Doctor Zosima   7 of 7")
+  expect game.press("s" + right).contains("Glass dumbbell for Hugo the strongman   10 of 10")
+  expect game.press(left.repeat(3)).contains("Drooping retort for Doctor Zosima   7 of 10")
   expect game.press(left).contains("▸ 65 ◂")
   expect game.press(home + left).contains("▸ 36 ◂")
   expect game.press("s").contains("try this one again")

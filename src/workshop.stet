@@ -46,7 +46,7 @@ pub fn show(edit app: App, has_shades: Bool, is_behind: Bool) {
   ui.canvas((edit frame) => draw_stage(edit frame, app, has_shades))
   ink.line(tool_readout(app.bench, design))
   ink.line(pipe_readout(app.bench, design))
-  ink.line([tinted(design.method, ink.blue)])
+  for line in design.method.lines() { ink.line([tinted(line, ink.blue)]) }
   ink.line(ink.keys([
     ("f", "heat to tool"),
     ("F", "heat all"),
