@@ -6,19 +6,23 @@ import ./verdict
 
 const max_shape_remarks = 3
 
+// This near a tip, a small miss in length looks like a large one in width.
+const tip_margin = 8 * mm
+
 pub type Fault = wide | narrow | low | high | long | short | thin | thick
 
 pub data Remark {
   fault: Fault,
   part: Text,
-  // Where the fault is worst.
+  // Where the fault is worst. For a width, that's away from the tips if it can be.
   x: Int,
   // How far off it is there, or for a wall, its thickness.
   amount: Int,
 }
 
-// A run of stations that have the same fault in the same part.
-data Patch { remark: Remark, worst: Size, total: Size }
+// A run of stations that have the same fault in the same part. Its remark is about the station
+// that ranks highest: first by being clear of the tips, if that matters, and then by its miss.
+data Patch { remark: Remark, rank: (Bool, Size), total: Size }
 
 // Lists the costliest misses of the outline first, and then the worst wall. What cost nothing isn't
 // mentioned.
@@ -47,9 +51,10 @@ fn on_shape(made: Outline, design: Design) -> List<Remark> {
     (fault, amount) = fault_at(x, made, wanted)
     part: Text = if fault is :long | :short { "piece" } else { design.part_at(x).name }
     remark = Remark { fault, part, x, amount }
-    edit patch = patches.get_or_insert((fault, part), Patch { remark, worst: miss, total: 0 })
+    rank = (fault is :wide | :narrow and min(made.length(), wanted.length()) - x > tip_margin, miss)
+    edit patch = patches.get_or_insert((fault, part), Patch { remark, rank, total: 0 })
     patch.total += miss
-    if miss > patch.worst { (patch.remark, patch.worst) = (remark, miss) }
+    if rank > patch.rank { (patch.remark, patch.rank) = (remark, rank) }
   }
 
   patches.values().sorted_by(patch => -patch.total).map(patch => patch.remark)
@@ -78,8 +83,8 @@ pub fn Remark.words(self, design: Design) -> Text {
   off = if @amount < mm / 2 { "a hair" } else { "{in_mm(@amount)} mm" }
   wall = "{in_tenths(if @fault is :thick { @amount.round_up(100) } else { @amount })} mm"
   match @fault {
-    :wide => "The {@part} is {off} too wide at {place}. Pinch it there."
-    :narrow => "The {@part} is {off} too narrow at {place}. Heat it there, and puff."
+    :wide => "The {@part} is {off} too wide at {place}. Torch it, and then pinch."
+    :narrow => "The {@part} is {off} too narrow at {place}. Torch it, and then puff."
     :low => "The {@part} hangs {off} too low. Keep hot glass turning."
     :high => "The {@part} should hang {off} lower. Stop the spin while it's hot."
     :long => "It's {off} too long. Stretch it less, or tilt up."

@@ -1,4 +1,4 @@
-import ./hands { Gestures, fumbled, made_by_the_method }
+import ./hands { Gestures, Hands, fumbled, made_by_the_method }
 import ./orders { Order }
 import ./ring { Forces, Spin, Tilt }
 
@@ -26,6 +26,31 @@ test "a dent is pointed to where it was made" {
   remark = first_remark(dented, :vase)
   expect remark.fault is :narrow and remark.part == "belly" and (remark.x - 90 * mm).abs() <= 4 * mm
   expect remark.words(Order.vase.design()).contains("too narrow at {in_mm(remark.x)} mm")
+}
+
+test "a flask that's a little short isn't told that its bulb is too narrow at the very tip" {
+  (piece, design) = (made_by_the_method(:flask).glass, Order.flask.design())
+  expect 165 <= in_mm(piece.length()) <= 167
+  remarks = remarks_on(piece, design)
+  expect remarks.map(remark => (remark.fault, remark.part))
+    == [(:narrow, "bulb"), (:narrow, "neck"), (:wide, "neck")]
+  expect remarks[0].x < piece.length() - 8 * mm
+  expect remarks[1].words(design)
+    == "The neck is 3 mm too narrow at 31 mm. Torch it, and then puff."
+}
+
+test "torching a narrow neck and puffing, as its remark says to, earns more" {
+  var hands = Hands { bench: made_by_the_method(:flask) }
+  first = verdict.judge(hands.bench.glass, Order.flask.design()).pay
+  hands.wait(5)
+  hands.place_tool(32)
+  hands.heat(:torch, 2)
+  for _ in 0..ring.ticks_per_second / 2 {
+    hands.bench.apply(:puff)
+    hands.bench.tick()
+  }
+
+  expect verdict.judge(hands.bench.glass, Order.flask.design()).pay > first
 }
 
 test "each way of missing is told apart" {
@@ -65,6 +90,8 @@ fn expect_true(remark: Remark, piece: Glass, design: Design) {
   expect words.contains(if remark.fault is :high { "lower" } else { "too {remark.fault.name}" })
   if remark.fault is not :long | :short { expect words.contains(design.part_at(remark.x).name) }
   if remark.fault is :wide | :narrow { expect words.contains(" at {in_mm(remark.x)} mm") }
+  if remark.fault is :wide { expect words.ends_with("Torch it, and then pinch.") }
+  if remark.fault is :narrow { expect words.ends_with("Torch it, and then puff.") }
   if remark.fault is not :thin | :thick and remark.amount >= mm {
     expect words.contains(" {in_mm(remark.amount)} mm ")
   }
@@ -114,7 +141,12 @@ fn expect_costliest_first(remarks: [Remark], piece: Glass, design: Design) {
     == costs.values().sorted().reversed().first_items(3)
   for remark in remarks {
     alike = missed.filter(slip => slip.complaint == (remark.fault, remark.part))
-    expect alike.first_where(slip => slip.x == remark.x)?.cost == alike.map(slip => slip.cost).max()
+    clear = alike.filter(slip => {
+      [piece.length(), design.outline().length()].all(tip => (slip.x - tip).abs() > 8 * mm)
+    })
+
+    spots = if remark.fault is :wide | :narrow and not clear.is_empty() { clear } else { alike }
+    expect spots.first_where(slip => slip.x == remark.x)?.cost == spots.map(slip => slip.cost).max()
   }
 }
 
