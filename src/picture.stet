@@ -107,7 +107,7 @@ pub fn Picture.fill_column(
 // The bit for each dot of a Braille character, by row and then column.
 const braille_bits: [[u8; 2]; 4] = [[0x01, 0x08], [0x02, 0x10], [0x04, 0x20], [0x40, 0x80]]
 
-// Draws a faint line, which anything that's lit hides.
+// Draws a fine line, which shows through whatever else is drawn.
 pub fn Picture.dotted_line(edit self, from: Spot, to: Spot) {
   steps = (2.0 * max((to.x - from.x).abs(), (to.y - from.y).abs())).to_int_clamped(0, 10_000) + 1
   for step in 0..steps {
@@ -139,6 +139,30 @@ fn Picture.cell(self, column: Int, row: Int) -> (Light, Light) {
 }
 
 const dot_light = rgb(130, 190, 205)
+const dot_shadow = rgb(0, 20, 60)
+
+// Dots are pale in the gloom, and dark on anything that's lit. Those are in reverse video, so that
+// a wall still shows behind them on a terminal with no color.
+fn Picture.dot_style(self, column: Int, row: Int, has_shades: Bool) -> Style {
+  (upper, lower) = @cell(column, row)
+  if not upper.is_lit() and not lower.is_lit() {
+    return @style_at(column, row, dot_light, has_shades)
+  }
+
+  behind = if not lower.is_lit() {
+    upper
+  } else if not upper.is_lit() {
+    lower
+  } else {
+    upper.mix(lower, 0.5)
+  }
+
+  if has_shades {
+    return Style { color: dot_shadow.color(), background: behind.color() }
+  }
+
+  Style { color: behind.color(), background: :black, reverse: true }
+}
 
 // Puts the picture at the top left of the frame. A terminal with 16 colors or none has no shades,
 // and would show a dim glow as a glare, so there only what's lit is drawn.
@@ -147,9 +171,9 @@ pub fn Picture.paint(self, edit frame: Frame, has_shades: Bool) {
     for column in 0..@width {
       (upper, lower) = @cell(column, row)
       dots = @dots[row * @width + column]
-      if dots != 0 and not upper.is_lit() and not lower.is_lit() {
+      if dots != 0 {
         braille = Char.of(0x2800 + u32(dots)) else panic("Braille is in Unicode")
-        frame.put(column, row, "{braille}", @style_at(column, row, dot_light, has_shades))
+        frame.put(column, row, "{braille}", @dot_style(column, row, has_shades))
       } else if not has_shades {
         style = Style {
           color: if upper.is_lit() { upper.color() } else { lower.color() },

@@ -26,11 +26,15 @@ test "a line between two pixels lights each by half" {
     == Style { color: :rgb(0, 0, 0), background: :rgb(124, 124, 124) }
 }
 
-test "a dotted line shows only where nothing is lit" {
+test "a dotted line shows through what's lit, which keeps its color" {
   var picture = blank()
   picture.dotted_line(Spot { x: 0.0, y: 0.0 }, Spot { x: 4.0, y: 0.0 })
   picture.fill_column(1, 0.0, 2.0, white, 1.0)
-  expect picture.rows()[0] == "⠉█⠉⠉"
+  expect picture.rows()[0] == "⠉⠉⠉⠉"
+  expect picture.painted(true).runs()[0][1].style
+    == Style { color: dot_shadow.color(), background: white.color() }
+  expect picture.painted(false).runs()[0][1].style
+    == Style { color: white.color(), background: :black, reverse: true }
 }
 
 test "what falls outside the picture is left out" (x: i8, y: i8) {

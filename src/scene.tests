@@ -133,3 +133,16 @@ test "the flame is drawn below the tool and the air above it, even without shade
 
   expect changed >= 6
 }
+
+test "an order's outline keeps every dot when a piece fills it" {
+  order = each(Order.all)
+  (camera, has_shades) = (Camera.new(80, 16, :level), each(false, true))
+  dots = [Bench.new(), made_by_the_method(order)].map(bench => {
+    var picture = workshop(bench, camera, 80, 16, 0, 0.0), frame = Frame.new((80, 16))
+    draw_order(edit picture, camera, order.design().outline())
+    picture.paint(edit frame, has_shades)
+    frame.text().char_list().filter(char => char is '⠁'..='⣿')
+  })
+
+  expect dots[0] == dots[1] and dots[0].size > 40
+}
