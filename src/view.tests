@@ -269,6 +269,22 @@ test "neither an untouched lump nor a broken piece can be sold" {
   expect not game.press("\r").contains("Paid")
 }
 
+test "a broken piece isn't measured, and only the keys that still do something are listed" {
+  var game = Game.new((80, 20))
+  game.app.bench = hands.warned_of(each(Cause.torched_thin, :aired_cold))
+  while game.app.bench.loss is none { game.app.tick() }
+  rows =
+    game.screen().lines().last_items(6).map(row => "{row.trim()}").filter(row => not row.is_empty())
+  expect rows == [
+    game.app.order.design().method,
+    "Backspace start over   n next order   s shelf   ? help   q quit",
+  ]
+
+  (key, shown) =
+    each((backspace, "Length 57"), ("n", "Net float"), ("s", "nothing here"), ("?", "? back"))
+  expect game.press(key).contains(shown)
+}
+
 test "a sold piece no longer cools or cracks" {
   var game = Game.new()
   game.make(:flask)

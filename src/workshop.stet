@@ -44,9 +44,21 @@ pub fn show(edit app: App, has_shades: Bool, is_behind: Bool) {
   design = app.order.design()
   ink.line([tinted("“{design.request}”", ink.grey)])
   ui.canvas((edit frame) => draw_stage(edit frame, app, has_shades))
-  ink.line(tool_readout(app.bench, design))
-  ink.line(pipe_readout(app.bench, design))
+
+  // A broken piece leaves its rows blank, so that the picture doesn't jump.
+  is_whole = app.bench.loss is none
+  ink.line(if is_whole { tool_readout(app.bench, design) } else { [plain(" ")] })
+  ink.line(if is_whole { pipe_readout(app.bench, design) } else { [plain(" ")] })
   for line in design.method.lines() { ink.line([tinted(line, ink.blue)]) }
+  if is_whole {
+    list_keys(app)
+  } else {
+    ink.line([plain(" ")])
+    ink.line(ink.keys([("Backspace", "start over")] + ways_on(app)))
+  }
+}
+
+fn list_keys(app: App) {
   ink.line(ink.keys([
     ("f", "heat to tool"),
     ("F", "heat all"),
