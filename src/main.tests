@@ -32,6 +32,16 @@ test "Ctrl-C isn't a success" {
   expect main() == 130
 }
 
+test "with a piece in progress, q waits for a y, and Ctrl-C still interrupts" {
+  run_as_written()
+  (answer, exit_code) = each(("y", 0), ("\x03", 130))
+  started = Clock.monotonic()
+  Stdin.after(1s, " q")
+  Stdin.after(11s, answer)
+  expect Int(main()) == exit_code and Clock.monotonic() - started >= 11s
+  expect storage.load(home).pieces.is_empty()
+}
+
 test "the terminal is put back after SIGTERM" {
   run_as_written()  // If the signal were lost, the program would rightly keep running.
   Signals.after(1s, :term)

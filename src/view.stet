@@ -14,7 +14,10 @@ const min_rows = 20
 // `if ui.is_pressed(…)` or `if ui.every(…)`. `is_behind` is true while the terminal has yet to
 // take an earlier frame.
 pub fn show(edit app: App, has_shades: Bool, is_behind: Bool) {
-  if ui.is_pressed(:char('q')) { ui.quit() }
+  if ui.is_pressed(:char('q')) {
+    if app.is_working() { app.is_asked_to_quit = true } else { ui.quit() }
+  }
+
   ui.with_size((columns, rows) => ui.column(height: :fill, style: ink.page, () => {
     // A warning might not fit on a smaller screen, so the glass waits.
     if columns < min_columns or rows < min_rows {
@@ -31,6 +34,23 @@ pub fn show(edit app: App, has_shades: Bool, is_behind: Bool) {
       (none, none) => workshop.show(edit app, has_shades, is_behind)
     }
   }))
+
+  if app.is_asked_to_quit { ask_about_quitting(edit app) }
+}
+
+// The key that answers goes no further, so it can't work the glass.
+fn ask_about_quitting(edit app: App) {
+  ui.intercept_keys(event => match event {
+    :key(:char('c' | 'z' | 'l'), :ctrl) => false
+    else => {
+      if event is :key(:char('y'), :plain) { ui.quit() } else { app.is_asked_to_quit = false }
+      true
+    }
+  })
+
+  ui.dialog("quit", "Quit, and lose this piece?", width: :fixed(40), () => {
+    ink.line(ink.keys([("y", "quit"), ("Any other key", "go back")]))
+  })
 }
 
 fn heading(app: App) {

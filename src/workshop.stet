@@ -27,10 +27,13 @@ const moves: List<(Key, Move)> = [
   (:char('d'), :spin_faster),
 ]
 
-// Time passes only while this screen is shown and the terminal is keeping up with it, so a warning
-// can't run out unseen.
+// Time passes only while this screen is shown, with no question over it, and the terminal is
+// keeping up with it, so a warning can't run out unseen.
 pub fn show(edit app: App, has_shades: Bool, is_behind: Bool) {
-  if ui.every("tick", 1s / ring.ticks_per_second) and not is_behind { app.tick() }
+  if ui.every("tick", 1s / ring.ticks_per_second) and not is_behind and not app.is_asked_to_quit {
+    app.tick()
+  }
+
   for (key, move) in moves {
     if ui.is_pressed(key) { app.bench.apply(move) }
   }
