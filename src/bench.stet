@@ -108,11 +108,11 @@ pub fn Bench.remedy(self, hazard: Hazard) -> List<Fix> {
     (:burst, :fast) => fixes.push(:slow_down)
     (:slump, :slow) => fixes.push(:speed_up)
     (:slump, :stopped) => fixes.push(:restart_spin)
+    (:melt, _) if @jet is some(:torch) => fixes.push(:douse)
     else => {}
   }
 
   if hazard is :chill and @depth is not :whole { fixes.push(:reheat) }
-  if hazard is :melt and @jet is some(:torch) { fixes.push(:douse) }
   fixes
 }
 
