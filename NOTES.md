@@ -1,24 +1,29 @@
 # Notes
 
 ## Open questions
-- May one press of `t` do nothing? The warnings of cold and of melting can be up together, and name `F` and `t`. `F` puts the torch out, so a `t` after it would light it again and draw the piece out, and the piece would be lost despite rule 4. For now rule 4 wins: if a warning named `t` in the last two seconds, and sliding in has put the torch out since, the next `t` does nothing. A second press lights it.
+- Should a warning end the hurry, or only hold it? The ticket doesn't mention warnings, but at four times the speed one would run out in half a second, against rule 4. For now the hurry is held: time runs at its usual speed until every warning has gone, and then the hurry goes on by itself.
 
 ## What must always hold
 1. Blowing only spreads the glass I already have. Nothing that I do adds any or takes any away.
 2. Cold glass holds its shape, whatever I do to it: a rigid ring keeps its radius, its length and its bend. No more is promised, so a soft neighbor may skew it or change its wall a little.
 3. Hot, thin walls swell first: a puff adds the larger share to the ring that's hotter and thinner. Smoothing doesn't count as swelling. The pipe steadies the 24 mm next to it, so glass there swells less, and no ring gets wider than 160 mm or narrower than 2 mm.
-4. Nothing bursts, cracks, melts or falls unless I've had a warning on the screen, and time to act on it. If I do what it says within a second and a half, the piece is saved, whatever the cause, with the torch or the air on, and when several warnings are up. The terminal isn't asked to confirm frames, so a buffer on the way, as in ssh, can still make a warning late.
+4. Nothing bursts, cracks, melts or falls unless I've had a warning on the screen, and time to act on it. If I do what it says within a second and a half, the piece is saved, whatever the cause, with the torch or the air on, and when several warnings are up. That's on the clock, even if I'm hurrying. The terminal isn't asked to confirm frames, so a buffer on the way, as in ssh, can still make a warning late.
 5. A closer, sounder piece never earns less. Each ring's wall counts the same, whatever its size.
 6. If I'm paid less than the full price, the verdict points to where I missed.
 7. A piece that I've sold stays on my shelf, and I'm paid for it once. The saved shelf is believed, and deleting it starts afresh, even during a game.
 8. The torch and the air change only heat, and only within 20 mm of the tool, though heat then spreads as usual. The torch never cools any glass, and the air never warms any.
 9. A piece made without the torch and the air turns out and earns exactly as it did before they came, and a shelf from then still opens.
+10. Hurrying changes only how long I wait. The same moves, at the same moments of the glass's time, make exactly the same piece for the same pay.
+11. If I never press `h`, the game plays as it did before there was a hurry.
 
 ## Other rules
 - Time stands still before the first move that works the glass, behind the help and the question about quitting, while the window is too small, and while the terminal is taking no output.
+- `h` makes time run at four times its usual speed, wherever it runs at all. Only `h` again, a puff, a pinch or a fresh lump ends the hurry, so it outlasts the help, the shelf and the question about quitting. `h` isn't a move: it doesn't start time, draw the piece out, or turn off the torch or the air. It does nothing in the help, at a verdict, on the shelf or once the piece is broken.
+- The hurry is held, and the screen says so, while a warning is up, until the last puff or pinch is over, and for two seconds after a warning named `t`, unless `t` or `c` has been pressed since. So warnings, puffs, pinches and a late `t` keep their time on the clock. The seconds in a method are unhurried ones.
 - Puffing, pinching or tilting draws the piece out of the furnace, and sliding it in or out levels the pipe. But `↑` does nothing while the piece is all the way in and the warning of cold is up, since another warning may have asked for it.
 - The torch and the air each stay on until their key is pressed again, and follow the tool. Turning one on turns the other off, starts time and draws the piece out of the furnace. Sliding in turns both off, and a fresh lump has both off. Puffing, pinching, tilting and spinning leave them on.
 - Each is strongest under the tool, and fades to nothing 20 mm to either side, measured to a ring's middle. Within three seconds, the torch takes a 4 mm wall from 600° to 1000°, and the air takes one from 1100° to rigid. Thinner walls change faster.
+- If a warning named `t` in the last two seconds, and sliding in has put the torch out since, the next `t` does nothing, since it would light the torch again and draw the piece out. A second press lights it.
 - The spin and the tilt stay as they're set. A puff or a pinch lasts a fifth of a second, and pressing faster doesn't make it stronger.
 - Soft glass slowly evens out its bumps and dents, except at the tip.
 - Steady or fast spinning brings a droop back into line, but only where the glass is soft.
