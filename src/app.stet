@@ -1,10 +1,12 @@
 // The state of the game, and what the player can do to it. There are no ports here.
-import ./bench { Bench }
+import ./bench { Bench, Move }
 import ./orders { Order }
 import ./remarks { Remark }
 import ./ring { Spin }
 import ./shelf { Piece, Shelf }
 import ./verdict { Verdict }
+
+const ticks_per_hurried_beat = 4
 
 pub data Sale { verdict: Verdict, remarks: List<Remark> }
 
@@ -14,6 +16,8 @@ pub type Aside = shelf(selected: Size) | help
 pub data App {
   order: Order = :flask,
   bench: Bench = Bench.new(),
+  // The bench knows nothing of this, so a hurry can't change how the glass turns out.
+  is_hurrying: Bool = false,
   // This is set once the piece has been cracked off.
   sale: Sale? = none,
   aside: Aside? = none,
@@ -53,12 +57,27 @@ pub fn App.tick(edit self) {
   if @bench.loss is not none { @broken_for += 1 }
 }
 
+// Lets a twentieth of a second pass on the clock, which is one tick unless the player is hurrying.
+// A hurried beat stops at the tick that raises a warning, so that all of the warning is seen.
+pub fn App.beat(edit self) {
+  @tick()
+  for _ in 1..ticks_per_hurried_beat {
+    if @is_hurrying and not @bench.needs_usual_speed() { @tick() }
+  }
+}
+
+pub fn App.apply(edit self, move: Move) {
+  @bench.apply(move)
+  if move is :puff | :pinch { @is_hurrying = false }
+}
+
 // Puts a fresh lump on the pipe.
 pub fn App.begin(edit self, order: Order) {
   // Scrapping a piece costs nothing, and earns nothing.
   claim @shelf == old @shelf, @unsaved == old @unsaved
 
   (@order, @bench, @sale, @broken_for) = (order, Bench.new(), none, 0)
+  @is_hurrying = false
 }
 
 // Whether there's a piece on the pipe that has been worked, and isn't broken or sold.

@@ -159,6 +159,12 @@ fn Bench.slide(edit self, depth: Depth) {
 
 fn Bench.is_told_to_douse(self) -> Bool { @strain(:melt).is_warning() and @jet is some(:torch) }
 
+// Whether something is under way that's timed for the player's hands, and so can't be hurried: a
+// warning, the wait for a `t` that one asked for, a puff or a pinch.
+pub fn Bench.needs_usual_speed(self) -> Bool {
+  not @warnings().is_empty() or @douse_ticks > 0 or @puff_ticks > 0 or @pinch_ticks > 0
+}
+
 pub fn Bench.forces(self) -> Forces {
   // The glass feels just the jet that's on, wherever the tool is now.
   claim if @jet is some(jet) { result.jet_at == (jet, @tool) } else { result.jet_at is none }

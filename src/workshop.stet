@@ -31,11 +31,11 @@ const moves: List<(Key, Move)> = [
 // keeping up with it, so a warning can't run out unseen.
 pub fn show(edit app: App, has_shades: Bool, is_behind: Bool) {
   if ui.every("tick", 1s / ring.ticks_per_second) and not is_behind and not app.is_asked_to_quit {
-    app.tick()
+    app.beat()
   }
 
   for (key, move) in moves {
-    if ui.is_pressed(key) { app.bench.apply(move) }
+    if ui.is_pressed(key) { app.apply(move) }
   }
 
   if ui.is_pressed(:enter) { app.crack_off("{uuid.v4(Random.bytes(16))}") }
