@@ -66,6 +66,10 @@ pub fn App.beat(edit self) {
   }
 }
 
+pub fn App.toggle_hurry(edit self) {
+  if @bench.loss is none { @is_hurrying = not @is_hurrying }
+}
+
 pub fn App.apply(edit self, move: Move) {
   @bench.apply(move)
   if move is :puff | :pinch { @is_hurrying = false }

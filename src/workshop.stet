@@ -38,6 +38,7 @@ pub fn show(edit app: App, has_shades: Bool, is_behind: Bool) {
     if ui.is_pressed(key) { app.apply(move) }
   }
 
+  if ui.is_pressed(:char('h')) { app.toggle_hurry() }
   if ui.is_pressed(:enter) { app.crack_off("{uuid.v4(Random.bytes(16))}") }
   if not app.is_working() and ui.is_pressed(:char('n')) { app.begin(app.order.next()) }
   if not app.is_working() and ui.is_pressed(:char('s')) { app.open_shelf() }
@@ -45,7 +46,12 @@ pub fn show(edit app: App, has_shades: Bool, is_behind: Bool) {
   if ui.is_pressed(:backspace) { app.begin(app.order) }
 
   design = app.order.design()
-  ink.line([tinted("“{design.request}”", ink.grey)])
+  ui.row(() => {
+    ink.line([tinted("“{design.request}”", ink.grey)])
+    ui.spacer()
+    if app.is_hurrying and app.bench.loss is none { ink.line([hurry_readout(app.bench)]) }
+  })
+
   ui.canvas((edit frame) => draw_stage(edit frame, app, has_shades))
 
   // A broken piece leaves its rows blank, so that the picture doesn't jump.
@@ -244,6 +250,14 @@ fn jet_readout(jet: Jet?) -> Run {
     some(:torch) => strong("   Torch lit", ink.gold)
     some(:air) => strong("   Cold air on", ink.blue)
     none => plain("")
+  }
+}
+
+fn hurry_readout(bench: Bench) -> Run {
+  if bench.needs_usual_speed() {
+    tinted("Hurry held ", ink.grey)
+  } else {
+    strong("Hurrying ", ink.gold)
   }
 }
 
