@@ -16,13 +16,14 @@ const lessons = [
   ("p", "Pinch under the tool. This narrows that spot, and chills it."),
   ("↓ ↑", "Tilt down to stretch hot glass, or up to shorten it."),
   ("a d", "Spin slower and it droops, or fast and it flares wide."),
+  ("h", "Hurry: time runs four times as fast, until h, a puff or a pinch."),
+  ("", "It waits for warnings. The seconds in a method are unhurried ones."),
   ("Enter", "Crack it off. You're paid for the outline and the walls."),
   ("Backspace", "Scrap it, and start over with a fresh lump."),
 ]
 
 pub fn show(edit app: App) {
   ink.line([plain("Shape the glass to the dotted outline. Hold Space or p to keep going.")])
-  ui.label("")
   for (key, lesson) in lessons {
     ink.line([strong(key.pad_start(10), ink.gold), plain("  {lesson}")])
   }

@@ -25,10 +25,10 @@ pub fn strong(text: Str, light: Light) -> Run {
 pub fn line(take runs: List<Run>) { ui.styled_text(runs, wraps: false) }
 
 // A row that lists keys, and what each one does.
-pub fn keys(pairs: [(Str, Str)]) -> List<Run> {
+pub fn keys(pairs: [(Str, Str)], gap: Size = 3) -> List<Run> {
   var runs = List<Run>()
   for (key, meaning) in pairs {
-    if not runs.is_empty() { runs.push(plain("   ")) }
+    if not runs.is_empty() { runs.push(plain(" ".repeat(gap))) }
     runs.extend([strong(key, gold), tinted(" {meaning}", grey)])
   }
 

@@ -81,7 +81,7 @@ test "the keys and the help list the torch and the air, and it all fits on the s
   var game = Game.new((80, 20))
   game.app.save_problem = "the disk is full"
   screen = game.press(each("", "t", "caa"))
-  expect screen.contains("t torch   c air") and screen.contains("? help   q quit")
+  expect screen.contains("t torch  c air") and screen.contains("? help  q quit")
   help = game.press("?")
   expect help.contains("t  Torch") and help.contains("c  Cold air") and help.contains("? back")
   expect not screen.contains("…") and not help.contains("…")
@@ -657,6 +657,46 @@ test "in a hurry, a t that comes a second and a half after its warning's F light
   _ = game.press("hF")
   _ = game.hold("", 30)
   expect game.press("t").contains("Pipe in the furnace") and game.app.bench.jet is none
+}
+
+const bench_keys = [
+  "f heat to tool",
+  "F heat all",
+  "t torch",
+  "c air",
+  "←→ tool",
+  "↑↓ tilt",
+  "a d spin",
+  "h hurry",
+  "Space puff",
+  "p pinch",
+  "Enter crack it off",
+  "Backspace start over",
+  "? help",
+  "q quit",
+]
+
+test "the spin, the air, the hurry, the method and every key fit on the smallest screen" {
+  var game = Game.new((80, 20))
+  game.app.save_problem = each(none, some("the disk is full"))
+  _ = game.press("n".repeat(9) + right.repeat(18) + "aach")
+  screen = game.hold("", 20)
+  expect screen.contains("Glass dumbbell") and screen.contains("Tool 100 mm")
+  expect ["stopped", "Cold air on", "Hurrying"].all(words => screen.contains(words))
+  expect game.app.order.design().method.lines().all(line => screen.contains(line))
+  expect bench_keys.all(key => screen.contains(key)) and not screen.contains("…")
+  help = game.press("?")
+  expect help.contains("h  Hurry") and help.contains("The seconds in a method are unhurried")
+  expect help.contains("ready to burst") and help.contains("? back") and not help.contains("…")
+}
+
+test "the hurry fits beside every order's request, even while it's held" {
+  var game = Game.new((80, 20))
+  game.app.begin(each(Order.all))
+  (keys, readout) = each(("h", " Hurrying"), (" h", " Hurry held"))
+  screen = game.press(keys)
+  expect screen.contains(readout) and screen.contains("“{game.app.order.design().request}”")
+  expect not screen.contains("…")
 }
 
 test "every order's words fit on the smallest screen" {

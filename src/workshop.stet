@@ -67,17 +67,21 @@ pub fn show(edit app: App, has_shades: Bool, is_behind: Bool) {
   }
 }
 
+// These are set closer than on other screens, so that they fit on two rows.
 fn list_keys(app: App) {
-  ink.line(ink.keys([
+  settings = [
     ("f", "heat to tool"),
     ("F", "heat all"),
     ("t", "torch"),
     ("c", "air"),
-    ("Space", "puff"),
     ("←→", "tool"),
-    ("p", "pinch"),
-  ]))
-  ink.line(ink.keys([("↑↓", "tilt"), ("a d", "spin")] + ways_on(app)))
+    ("↑↓", "tilt"),
+    ("a d", "spin"),
+    ("h", "hurry"),
+  ]
+
+  ink.line(ink.keys(settings, gap: 2))
+  ink.line(ink.keys([("Space", "puff"), ("p", "pinch")] + ways_on(app), gap: 2))
 }
 
 fn ways_on(app: App) -> List<(Str, Str)> {
