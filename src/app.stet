@@ -1,5 +1,6 @@
 // The state of the game, and what the player can do to it. There are no ports here.
 import ./bench { Bench, Move }
+import ./hazards { Hazard }
 import ./orders { Order }
 import ./remarks { Remark }
 import ./ring { Spin }
@@ -60,6 +61,28 @@ pub fn App.tick(edit self) {
 // Lets a twentieth of a second pass on the clock, which is one tick unless the player is hurrying.
 // A hurried beat stops at the tick that raises a warning, so that all of the warning is seen.
 pub fn App.beat(edit self) {
+  // The bench gets nothing but its own ticks: one as before, or up to four in a hurry.
+  spec first = after_tick(old @bench)
+  spec second = after_tick(first)
+  spec third = after_tick(second)
+  claim @bench
+    == if not old @is_hurrying or first.needs_usual_speed() {
+      first
+    } else if second.needs_usual_speed() {
+      second
+    } else if third.needs_usual_speed() {
+      third
+    } else {
+      after_tick(third)
+    }
+
+  claim @is_hurrying == old @is_hurrying
+
+  // A hurry never shortens a warning, since no beat takes more than one of its ticks.
+  claim every hazard: Hazard {
+    @bench.strain(hazard).warned_ticks <= (old @bench).strain(hazard).warned_ticks + 1
+  }
+
   @tick()
   for _ in 1..ticks_per_hurried_beat {
     if @is_hurrying and not @bench.needs_usual_speed() { @tick() }
@@ -67,12 +90,32 @@ pub fn App.beat(edit self) {
 }
 
 pub fn App.toggle_hurry(edit self) {
+  // This isn't a move, so it changes nothing but the hurry.
+  claim identical(self, App { ..old self, is_hurrying: @is_hurrying })
+
   if @bench.loss is none { @is_hurrying = not @is_hurrying }
 }
 
 pub fn App.apply(edit self, move: Move) {
+  // A move does the same to the bench, hurried or not, and only a puff or a pinch ends the hurry.
+  claim @bench == after_move(old @bench, move)
+  claim @is_hurrying == (old @is_hurrying and move is not :puff | :pinch)
+
   @bench.apply(move)
   if move is :puff | :pinch { @is_hurrying = false }
+}
+
+// The claims above compare with these, which say what the bench does when there's no hurry.
+fn after_tick(start: Bench) -> Bench {
+  var next = copy start
+  next.tick()
+  next
+}
+
+fn after_move(start: Bench, move: Move) -> Bench {
+  var next = copy start
+  next.apply(move)
+  next
 }
 
 // Puts a fresh lump on the pipe.
