@@ -199,14 +199,14 @@ fn Eyes.sights(self) -> Sights { @seen }
 
 // Leaves a hot piece to sag off the pipe, and returns what the player saw of that. Each stall is a
 // gap since the one before, and a length.
-fn sag_through(stalls: [(Duration, Duration)]) -> Sights {
+fn sag_through(stalls: [(Duration, Duration)], is_hurrying: Bool = false) -> Sights {
   var end = Clock.monotonic(), timed = List<Stall>()
   for (gap, length) in stalls {
     timed.push(Stall { from: end + gap, until: end + gap + length })
     end += gap + length
   }
 
-  var app = App { bench: hands.stretched_and_hot() }
+  var app = App { bench: hands.stretched_and_hot(), is_hurrying }
   Stdin.after(0s, "aa")
   Stdin.after(end - Clock.monotonic() + 8s, "q")
   with Player = Eyes {}, Stdout = StallingTerminal { stalls: timed } {
@@ -233,6 +233,12 @@ fn expect_whole_warning(seen: Sights) {
 test "a whole warning is seen, through short stalls and long ones, before it and during it" {
   run_as_written()
   expect_whole_warning(sag_through(List.filled(4, (each(100ms, 1s, 2s), each(300ms, 900ms, 3s)))))
+}
+
+test "a whole warning is seen in a hurry too, whether or not the terminal stalls" {
+  run_as_written()
+  stalls = List.filled(4, (each(100ms, 1s), each(0s, 300ms, 3s)))
+  expect_whole_warning(sag_through(stalls, is_hurrying: true))
 }
 
 type Tenths = Int where 0 <= it <= 30

@@ -44,6 +44,11 @@ fn visit(steps: [(Str, Str)]) {
 }
 
 fn main() {
-  visit([("", "Long-necked flask"), ("F", "in the furnace"), ("\r", "too short")])
+  visit([
+    ("", "Long-necked flask"),
+    ("h", "Hurrying"),
+    ("F", "in the furnace"),
+    ("\r", "too short"),
+  ])
   visit([("", "Net float"), ("s", "1 of 1")])
 }
