@@ -15,16 +15,17 @@ It needs a window of at least 80 by 20, and looks best in a larger one with true
 | `←` `→`, `p` | Move the tool, and pinch the spot under it |
 | `↓` `↑` | Tilt down to stretch the piece, or up to shorten it |
 | `a` `d` | Spin slower (it droops) or faster (it flares) |
+| `h` | Hurry, so that time runs four times as fast. Another `h`, a puff or a pinch ends it |
 | Enter | Crack it off and hear the verdict |
 | Backspace | Start over with a fresh lump. After a verdict, that's `r` |
 | `n`, `s` | Between pieces, go to the next order, or look at the shelf |
 | `?`, `q` | Help at the bench, and quit. With a piece in progress, `q` asks first, and `y` says yes |
 
-**Your first flask.** Press `↓`, and when the piece is 140 mm long, press `↑` to level the pipe. Move the tool to 96 mm, press `f`, and wait five seconds for the far end to turn pale yellow. Hold Space until the bulb fills the outline, and press Enter. Each of the ten orders shows a method like this one.
+**Your first flask.** Press `↓`, and when the piece is 140 mm long, press `↑` to level the pipe. Move the tool to 96 mm, press `f`, and wait five seconds for the far end to turn pale yellow. Hold Space until the bulb fills the outline, and press Enter. Each of the ten orders shows a method like this one, and its seconds are unhurried ones.
 
 **Mending one spot.** If the neck is too narrow, let the bulb set, and move the tool to the neck. Press `t`, wait two seconds, press `t` again, and puff. The torch melts a hole in a wall under 1.5 mm if it's left on, and the air can chill glass until it cracks.
 
-**If a warning appears,** press the keys that it names and let go of the rest. Keep to what it says until it has gone.
+**If a warning appears,** press the keys that it names and let go of the rest. Keep to what it says until it has gone. A hurry is held meanwhile, so you have the usual time to act, and it goes on by itself afterward.
 
 The shelf is saved in `$XDG_DATA_HOME/glassblower/shelf.json`, or else in `~/.local/share/glassblower/shelf.json`. Deleting it starts afresh.
 
@@ -36,6 +37,7 @@ The bubble is a row of 32 rings. These hold for every call that returns.
 - **The torch and the air change only nearby heat.** Beside the same tick without it, either one changes nothing but heat, and only in rings whose middles are within 20 mm of the tool. The torch never leaves a ring cooler, and the air never leaves one warmer. Both are off once the piece has been sent into the furnace. How fast they work, and what their keys do, are only tested.
 - **Nothing breaks without warning.** A piece is only lost to a hazard whose warning has been raised for 40 ticks in a row, which is two seconds. Each hazard threatens just when NOTES.md says, given the piece's measured length, droop and walls. That a threat which goes on does break the piece, that the warning is on the screen, and that 40 ticks take two seconds on the clock, are only tested.
 - **Heeding a warning saves the piece.** If you make the moves that a warning asks for within a second and a half, and then let go, that hazard never breaks the piece, whatever caused it, and whether or not the torch or the air is on. That leaves out the warning of cold, which is only tested. So is the match between a warning's words and those moves. If two warnings are up, neither one's moves undo the other's, in either order. With time between the presses, that's only tested.
+- **Hurrying changes only the wait.** Each beat of the clock gives the bench one of its ordinary ticks, or up to four in a hurry, and nothing else. A move does the same to the bench either way, and turning the hurry on or off changes nothing else. Of the moves, only a puff or a pinch ends it. No beat takes more than one tick of a warning, so a hurry never shortens one. That a beat is a twentieth of a second, that the keys do these things, and that a puff, a pinch and a late `t` keep their time on the clock, are only tested.
 - **A closer, sounder piece never earns less.** For one order, a piece with no more outline missed in all, and no more flaws in its walls in all, is paid at least as much. Each ring's wall counts the same, whatever its size. At each slice, the miss is exactly what lies in one outline and not the other, and a wall that's nearer the sound range never counts as more flawed. Taking the slices and adding them up are only tested, against a plain model.
 - **Short pay comes with remarks.** The pay is the price times the two marks, and the verdict has a remark just when that's less than the price. What the remarks say is only tested.
 - **A piece is paid for once.** Cracking off judges the glass on the pipe against the order, shelves its outline and its marks, and adds that pay to the purse. It does nothing to a piece that's untouched, broken or already sold. Giving each piece a new id, which is random, is only tested. Adding a piece to the shelf keeps all the others, and adding it again changes neither the shelf nor the purse.
@@ -43,9 +45,10 @@ The bubble is a row of 32 rings. These hold for every call that returns.
 ## What's only tested
 - Each order's method earns at least 85% of its price, and an unworked lump earns nothing. The methods for the pipette, the beads and the dumbbell raise no warning, and earn at least a fifth of the price less without the torch and the air.
 - The first seven orders turn out and earn exactly as they did before there was a torch, and a shelf from then still opens.
+- Each order's method makes the same piece for the same pay in a hurry. A warning's keys still save the piece a second and a half late, and a fresh lump begins unhurried.
 - Each remark is true of the spot that it marks, and the costliest come first. One on width keeps more than 8 mm from both tips if it can. This is tried on pieces that were pinched, and worked in many random steps.
 - A player who reads each warning once, within a second and a half, presses the keys that it names and then lets go, never loses a piece. This is tried for every cause, and in random play. Nor is it lost to that hazard if they go on with moves that the warning doesn't rule out.
-- If the terminal stops taking output, the glass waits, so a whole warning is still drawn before the piece is lost.
+- If the terminal stops taking output, the glass waits, so a whole warning is still drawn before the piece is lost, even in a hurry.
 - The shelf's file survives crashes, disk faults and several games saving at once. A piece is saved as soon as it's sold, and a failed save is tried again every five seconds and at the end.
 - The screens and the keys, including each wall's color and thickness, the flame and the air, the dotted outline, the question about quitting, and the built program with 5,000 pieces on the shelf.
 
@@ -59,7 +62,7 @@ The glass's tick is proved never to panic. Elsewhere, indexes and arithmetic tha
 | swelling, heeding | The proofs about puffs and about warnings, which the game never runs |
 | orders, verdict, remarks | The customers, their pay and their complaints |
 | shelf, storage | The finished pieces, and their file |
-| app, view, main | The game's state, the choice of screen, and starting and saving |
+| app, view, main | The game's state and the hurry, the choice of screen, and starting and saving |
 | workshop, counter, gallery, help | The four screens and their keys |
 | scene, picture, ink | Drawing |
 | display | Whether the terminal is keeping up |
