@@ -30,20 +30,20 @@ It needs a window of at least 80 by 20, and looks best in a larger one with true
 The shelf is saved in `$XDG_DATA_HOME/glassblower/shelf.json`, or else in `~/.local/share/glassblower/shelf.json`. Deleting it starts afresh.
 
 ## What's proved
-The bubble is a row of 32 rings. These hold for every call that returns.
+The bubble is a row of 32 rings, and its time passes in ticks, 20 to a second. The proofs are about the game's rules, and assume that the code doesn't panic. What the keys do, what's on the screen, the time on the clock and the shelf's file are only tested. REVIEWS.md lists the known bugs.
 - **Blowing only spreads the glass.** Nothing at the bench changes how much glass a ring has, and its wall is that glass divided by its surface. That the surface matches the outline is only tested.
-- **Cold glass holds its shape.** Whatever is done at the bench, a ring at 700° or less keeps its radius, its length and its bend. Soft glass beside it can still skew it, or change its wall, a little.
-- **Hot, thin walls swell first,** apart from the 24 mm next to the pipe, which the pipe steadies. In any tick, a puff adds at least as large a share to the radius of a hotter, thinner ring, give or take 2 micrometres, unless that ring is at the limits of 2 mm or 160 mm across. It never narrows a ring, and it does widen such a ring at 800° or more, if that's at least 10 mm across with a wall of 10 mm or less. This is about what the puff adds: the same tick may also stretch, flare, pinch or smooth the glass.
-- **The torch and the air change only nearby heat.** Beside the same tick without it, either one changes nothing but heat, and only in rings whose middles are within 20 mm of the tool. The torch never leaves a ring cooler, and the air never leaves one warmer. Both are off once the piece has been sent into the furnace. How fast they work, and what their keys do, are only tested.
-- **Nothing breaks without warning.** A piece is only lost to a hazard whose warning has been raised for 40 ticks in a row, which is two seconds. Each hazard threatens just when NOTES.md says, given the piece's measured length, droop and walls. That a threat which goes on does break the piece, that the warning is on the screen, and that 40 ticks take two seconds on the clock, are only tested.
-- **Heeding a warning saves the piece.** If you make the moves that a warning asks for within a second and a half, and then let go, that hazard never breaks the piece, whatever caused it, and whether or not the torch or the air is on. That leaves out the warning of cold, which is only tested. So is the match between a warning's words and those moves. If two warnings are up, neither one's moves undo the other's, in either order. With time between the presses, that's only tested.
-- **Hurrying changes only the wait.** Each beat of the clock gives the bench one of its ordinary ticks, or up to four in a hurry, and nothing else. A move does the same to the bench either way, and turning the hurry on or off changes nothing else. Of the moves, only a puff or a pinch ends it. No beat takes more than one tick of a warning, so a hurry never shortens one. That a beat is a twentieth of a second, that the keys do these things, and that a puff, a pinch and a late `t` keep their time on the clock, are only tested.
-- **A closer, sounder piece never earns less.** For one order, a piece with no more outline missed in all, and no more flaws in its walls in all, is paid at least as much. Each ring's wall counts the same, whatever its size. At each slice, the miss is exactly what lies in one outline and not the other, and a wall that's nearer the sound range never counts as more flawed. Taking the slices and adding them up are only tested, against a plain model.
-- **Short pay comes with remarks.** The pay is the price times the two marks, and the verdict has a remark just when that's less than the price. What the remarks say is only tested.
-- **A piece is paid for once.** Cracking off judges the glass on the pipe against the order, shelves its outline and its marks, and adds that pay to the purse. It does nothing to a piece that's untouched, broken or already sold. Giving each piece a new id, which is random, is only tested. Adding a piece to the shelf keeps all the others, and adding it again changes neither the shelf nor the purse.
+- **A cold ring holds its shape.** At 700° or less, it keeps its radius, its length and its bend, whatever you do. But soft glass nearby can still skew it or change its wall, and with the torch that can be a lot: a cold bulb turns oval as its neck sags, and a cold wall can thin by nearly a third.
+- **Hot, thin walls swell first.** A puff widens a hotter, thinner ring by at least as large a share as a cooler, thicker one, apart from rounding. It does widen any ring that's at least 800° and 10 mm across, with a wall of 10 mm or less. Both rules leave out the 24 mm that the pipe steadies, and rings at the limits of 2 mm or 160 mm across. A puff never narrows a ring, though stretching, pinching or smoothing may do so meanwhile. That a puff at the bench reaches the glass is only tested.
+- **The torch and the air change only nearby heat.** In each tick, they change nothing but the heat of rings within 20 mm of the tool. That heat then spreads as usual. The torch never cools a ring, and the air never warms one. Both are off once the piece has been sent into the furnace. That they do heat and cool, and how fast, is only tested.
+- **Nothing breaks without warning.** A piece is only lost to a hazard whose warning has been up for 40 ticks in a row, or about two seconds. Each hazard threatens just when NOTES.md says, given the piece's measured length, droop and walls. That an ignored warning does end in a break is only tested.
+- **Heeding a warning saves the piece from that hazard,** if you make its moves within a second and a half of when it first appears, and then let go. If two warnings are up, neither one's moves undo the other's. The proofs take the moves as made all at once. Three things are only tested: pauses between the moves, saving a piece from cold, and that a warning's words name the right moves.
+- **Hurrying changes only the wait.** The glass gets its ordinary ticks, up to four at a time, and every move does the same as without a hurry. Turning the hurry on or off changes nothing else, and of the moves, only a puff or a pinch ends it. A warning still runs one tick at a time, so a hurry never shortens one. That the hurry is also held for a puff, a pinch or a late `t`, and otherwise runs at full speed, is only tested.
+- **A closer, sounder piece never earns less.** Of two pieces for one order, one that misses no more of the outline in all, and has no more flaws in its walls in all, is paid at least as much. At each slice across the piece, the miss is what lies in one outline and not the other. A wall that's nearer the sound range never counts as more flawed, and each ring's wall counts the same, whatever its size. Taking the slices, and adding up the misses and the flaws, are only tested.
+- **Short pay comes with remarks.** The pay is the price times the marks for the outline and for the walls, rounded down. The verdict has a remark just when that's less than the price. What the remarks say is only tested.
+- **A piece is paid for once.** Cracking off judges the glass on the pipe against the order, shelves its outline and its marks, and adds that pay to the purse. It does nothing to a piece that's untouched, broken or already sold. Adding a piece to the shelf keeps all the others, and adding it again changes neither the shelf nor the purse. Pieces are told apart by a random id, and that each gets a new one is only tested.
 
 ## What's only tested
-- Each order's method earns at least 85% of its price, and an unworked lump earns nothing. The methods for the pipette, the beads and the dumbbell raise no warning, and earn at least a fifth of the price less without the torch and the air.
+- Each order's method earns at least 85% of its price if there's no pause between its steps, and an unworked lump earns nothing. The methods for the pipette, the beads and the dumbbell raise no warning, and earn at least a fifth of the price less without the torch and the air.
 - The first seven orders turn out and earn exactly as they did before there was a torch, and a shelf from then still opens.
 - Each order's method makes the same piece for the same pay in a hurry. A warning's keys still save the piece a second and a half late, and a fresh lump begins unhurried.
 - Each remark is true of the spot that it marks, and the costliest come first. One on width keeps more than 8 mm from both tips if it can. This is tried on pieces that were pinched, and worked in many random steps.
