@@ -31,3 +31,25 @@ Both were seen in the built game.
 - 1,500 random games of up to 43 steps, heeding each warning a second and a half late. No piece was lost, and each was drawn, judged and shelved at 80 by 20 with no panic. A piece with 200 mm walls was also saved from cold, with the air on and a pinch held.
 - The shelf: a bare HOME, an empty XDG_DATA_HOME, one with spaces and accents, and linked folders. During a game, the file was cut short or deleted, and its folder was deleted, moved or replaced by a copy.
 - The claims, against README.md. In a copy where the bench never passed a puff to the glass and the hurry was always held, all 57 were still proved. So those parts are only tested.
+
+## 2027-01-07, at 6cb8422
+
+No new bug was found. The code hasn't changed since the review above, so its two bugs stand.
+
+### For the owner to decide
+The first two are gaps that NOTES.md names, and each can cost a player a piece.
+- **Should the game be fair over a slow ssh link?** It sends about 300 KB a second at 80 by 24 in true color, so a link that's slower than that falls further and further behind. This was tried with a relay that buffers 2 MB in place of ssh.
+  - Press `F`, wait five seconds, and puff for five. Press `F`, wait four, and puff until "Thin enough to burst!" is seen. Let go half a second later.
+  - At 1 and 2 Mbit/s, the piece burst anyway. At 5 Mbit/s it was saved, as it was at 1 Mbit/s with a buffer of 4 KB. README.md doesn't mention the gap.
+- **Should `q` ask first when a sold piece isn't saved yet?** Start a game, cut shelf.json short, sell a piece, and press `q`. The game quits at once with "couldn't save 1 of your pieces", and that piece and its pay are gone, though it does ask before losing an unsold one. Neither that message nor "Not saved yet: must be JSON, but ends too soon" says which file to mend.
+- **Should a piece be able to outgrow the bench?** Reheat and stretch nine times, levelling the pipe 1.2 seconds into each warning, and it reaches 315 mm. At 120 by 36, its tip is off the screen, at the bench and at the verdict, and its end is drawn inside the furnace while the piece is out.
+- **Should the gauge show the worst wall in each column?** At 80 by 24 it can skip a flawed ring. In a test, a badly timed float had a gauge that was green all along, and got 92% for its walls.
+
+### Tried, with no bug found
+All but the last were in the built game.
+- Holding Space into a warning of bursting, and letting go 1.2 seconds late, with 30 to 66 repeats a second, in windows from 80 by 24 to 600 by 160, and on terminals that take only 30 KB to 2 MB a second with no extra buffer. The piece was always saved, though the glass's time slows when drawing can't keep up.
+- Leaving just after a sale, by `q`, Ctrl-C, SIGTERM, SIGHUP, SIGINT, SIGQUIT, closing the terminal, and Ctrl-Z and then `kill`. The piece was saved each time. Ctrl-Z, `bg` and `fg` kept the piece, the hurry and the question about quitting.
+- Twelve sales typed at once, Enter repeated, a paste, and quitting in windows down to 1 by 1. Random keys and resizes for 200 seconds gave no panic, and stayed within 8 MB.
+- Four games selling 100 pieces onto one shelf at once, which kept them all. A shelf that's empty, doubled, a folder or from a newer version is refused and left alone. One with a byte-order mark, or behind a link in its own folder, works. So do data folders with `..`, `//`, `$`, `*` or bytes that aren't UTF-8.
+- The bench, the verdict and the shelf, for a sagging piece, a long tube and a spun disc. The remarks fit the pieces. In 16 colors, a thin wall has small gaps as it cools, but its shape can be read.
+- In a test, each order's method 300 times with uneven timing, with no panic. The beads still earn 90 of 100 if the torch is left on for the puff and the pinches.
