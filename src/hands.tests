@@ -235,6 +235,28 @@ pub fn stretched_and_hot() -> Bench {
   hands.bench
 }
 
+// Returns a lump that has been reheated and tilted up until it's this short, or as near as it gets.
+pub fn shortened_to(length: Int) -> Bench {
+  var hands = Hands { bench: Bench.new() }
+  for _ in 0..20 {
+    if hands.bench.glass.length() <= length * mm { break }
+    hands.heat(:heat_whole, 5)
+    hands.hold(:tilt_up, 5, now => now.glass.length() <= length * mm)
+  }
+
+  hands.heat(:heat_whole, 5)
+  hands.bench
+}
+
+// Returns a piece that's 10 mm long, and pinched until its walls are far thicker than it's wide.
+pub fn pinched_stub() -> Bench {
+  var hands = Hands { bench: shortened_to(10) }
+  hands.place_tool(4)
+  hands.hold(:pinch, 4, _ => false)
+  hands.wait(1)
+  hands.bench
+}
+
 // Reads the keys that a warning names in brackets, as a player would.
 pub fn keys_named(warning: Str) -> List<Key> {
   var keys = List<Key>()

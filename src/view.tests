@@ -736,3 +736,100 @@ test "however a piece is fumbled, it can be drawn, judged and shelved" (
     expect game.press("s").contains("1 of 1")
   }
 }
+
+fn is_bright(color: tui.Color) -> Bool {
+  color is :rgb(red, green, blue) and max(red, max(green, blue)) > 120
+}
+
+// A picture as it is on the screen, with two pixels to a cell. `lit` is by row and then column.
+data Sight { camera: scene.Camera, lit: List<List<Bool>> }
+
+// The picture has two rows of text above it. Below it are the verdict, or the gauge and the keys.
+fn Game.sight(edit self) -> Sight {
+  frame = @frame()
+  rows = frame.rows
+    - if @app.sale is some(sale) {
+      4 + sale.remarks.size
+    } else {
+      7 + @app.order.design().method.lines().size
+    }
+
+  var lit = List<List<Bool>>()
+  for runs in frame.runs()[2..2 + rows] {
+    var upper = List<Bool>(), lower = List<Bool>()
+    for run in runs {
+      for glyph in run.text.chars {
+        upper.push(is_bright(if glyph == '▀' { run.style.color } else { run.style.background }))
+        lower.push(is_bright(run.style.background))
+      }
+    }
+
+    lit.extend([upper, lower])
+  }
+
+  Sight { camera: scene.Camera.new(frame.columns, rows, @app.bench.tilt), lit }
+}
+
+fn Sight.column_at(self, x: Int) -> Int { picture.whole(@camera.spot(x, 0).x) }
+
+// The rows of pixels that are lit in a column.
+fn Sight.lit_in(self, column: Int) -> List<Int> {
+  List.filled_by(@lit.size, row => row).filter(row => @lit[row][column])
+}
+
+// The glass at `x` has to be this wide, to within half a row on each side. Returns whether it's
+// solid.
+fn Sight.expect_width(self, x: Int, width: Int) -> Bool {
+  rows = @lit_in(@column_at(x))
+  drawn = rows[rows.size - 1] + 1 - rows[0]
+  expect (F64(drawn) - @camera.pixels(width)).abs() <= 2.0
+  drawn == rows.size
+}
+
+test "a hard pinch is drawn as a solid waist, at the bench and at the verdict" {
+  var game = Game.new(each((80, 20), (160, 40)))
+  _ = game.press(right.repeat(3) + "F") + game.hold("", 100)
+  _ = game.press("p") + game.hold("p", 116)
+  expect game.hold("", 4).contains("width 11 (wants 20)")
+  at_bench = game.sight()
+  expect game.press("\r").contains("The neck is 9 mm too narrow")
+  for sight in [at_bench, game.sight()] {
+    expect sight.expect_width(40 * mm, 11 * mm)
+    _ = sight.expect_width(20 * mm, 25 * mm)
+  }
+}
+
+test "the glass never grows wider on the screen while it's pinched" {
+  var game = Game.new(each((80, 20), (160, 40)))
+  _ = game.press(right.repeat(3) + "F") + game.hold("", 100)
+  _ = game.press("p") + game.hold("p", 10)
+
+  // The tool's jaws cover some of its own column, so this looks at the next.
+  var reach = Int.max_value()
+  for _ in 0..55 {
+    sight = game.sight()
+    top = sight.lit_in(sight.column_at(40 * mm) + 1)[0]
+    expect sight.lit.size / 2 - top <= reach
+    reach = sight.lit.size / 2 - top
+    _ = game.hold("p", 2)
+  }
+}
+
+test "the pipette's first pinch is drawn about as wide as the dots" {
+  var game = Game.new(each((80, 20), (160, 40)))
+  _ = game.press("n".repeat(7) + right.repeat(3) + "p") + game.hold("p", 56)
+  expect game.hold("", 4).contains("width 16 (wants 17)")
+  _ = game.sight().expect_width(40 * mm, 17 * mm)
+}
+
+test "a stub whose walls are thicker than it is wide is drawn as a stub" {
+  var game = Game.new()
+  game.app.bench = hands.pinched_stub()
+  expect game.screen().contains("width 12 ") and game.app.bench.glass.wall(15) > 100 * mm
+  sight = game.sight()
+  expect sight.expect_width(4 * mm, 12 * mm)
+
+  // The pipe ends 8 columns in, and the furnace begins at 71.
+  expect List.filled_by(60, at => 8 + at).filter(column => not sight.lit_in(column).is_empty())
+    == [8, 9, 10]
+}
