@@ -1,5 +1,6 @@
 // A Session runs the view with no terminal.
 import extra/tui { Frame }
+import ./eyes
 import ./hands { Cause }
 import ./hazards { Hazard }
 import ./orders { Order }
@@ -737,10 +738,6 @@ test "however a piece is fumbled, it can be drawn, judged and shelved" (
   }
 }
 
-fn is_bright(color: tui.Color) -> Bool {
-  color is :rgb(red, green, blue) and max(red, max(green, blue)) > 120
-}
-
 // A picture as it is on the screen, with two pixels to a cell. `lit` is by row and then column.
 data Sight { camera: scene.Camera, lit: List<List<Bool>> }
 
@@ -754,19 +751,7 @@ fn Game.sight(edit self) -> Sight {
       7 + @app.order.design().method.lines().size
     }
 
-  var lit = List<List<Bool>>()
-  for runs in frame.runs()[2..2 + rows] {
-    var upper = List<Bool>(), lower = List<Bool>()
-    for run in runs {
-      for glyph in run.text.chars {
-        upper.push(is_bright(if glyph == '▀' { run.style.color } else { run.style.background }))
-        lower.push(is_bright(run.style.background))
-      }
-    }
-
-    lit.extend([upper, lower])
-  }
-
+  lit = copy eyes.lit_pixels(frame)[4..4 + 2 * rows]
   Sight { camera: scene.Camera.new(frame.columns, rows, @app.bench.tilt), lit }
 }
 
