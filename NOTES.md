@@ -15,6 +15,7 @@
 9. A piece made without the torch and the air turns out and earns exactly as it did before they came, and a shelf from then still opens.
 10. Hurrying changes only how long I wait. The same moves, at the same moments of the glass's time, make exactly the same piece for the same pay.
 11. If I never press `h`, the game plays as it did before there was a hurry.
+12. What I see is what's judged. At the bench and at the verdict, the glass is drawn out to its outline and no further, to within a column or half a row. The glow, the flame and the air may lie outside it.
 
 ## Other rules
 - Time stands still before the first move that works the glass, behind the help and the question about quitting, while the window is too small, and while the terminal is taking no output.
@@ -31,7 +32,8 @@
 - A warning names each key that has to be pressed, and how often, for the controls as they're set just then. It stops naming a key once that's done, and stays up until the strain has eased. Until then it rules out every move that would add to the strain, and one that's made anyway burns on from where the fuse is.
 - A broken or scrapped piece costs nothing, earns nothing and isn't shelved. A broken one is no longer measured, and only the keys that still do something are listed.
 - A piece that's on the pipe when the player quits isn't kept, so `q` asks first if it has been worked and isn't broken or sold. `y` quits, and any other key only goes back. Ctrl-C, Ctrl-Z and Ctrl-L still interrupt, suspend and redraw.
-- The order's dotted outline shows through whatever is in the picture, a wall included.
+- The order's dotted outline shows through whatever is in the picture, a wall included. A cell with dots has just one color behind them, so glass that fills half of one lights all of it.
+- A wall is drawn inward from the outline, a quarter thicker than it is, and never too thin to show. Where the walls leave no hollow, the glass is solid.
 - Any piece that has been worked can be cracked off, even during a warning, and it's shelved even if it earns nothing.
 - The pay is the price times the marks for the outline times the marks for the walls, rounded down. Time and temperature don't count.
 - The outline gets full marks if the area missed is within 5% of the order's, and none at 45%.

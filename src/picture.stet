@@ -23,8 +23,10 @@ pub fn Light.color(self) -> Color { :rgb(channel(@red), channel(@green), channel
 // Coarse steps let neighboring cells share a color, so that less is sent to the terminal.
 fn channel(level: F64) -> u8 { u8(level.to_int_clamped(0, 255) / 4 * 4) }
 
+fn Light.brightness(self) -> F64 { max(@red, max(@green, @blue)) }
+
 // Whether this is a thing, and not the gloom behind it.
-fn Light.is_lit(self) -> Bool { max(@red, max(@green, @blue)) > 120.0 }
+fn Light.is_lit(self) -> Bool { @brightness() > 120.0 }
 
 // A place in the picture, in pixels from its top left corner.
 pub data Spot { x: F64, y: F64 }
@@ -145,7 +147,7 @@ const dot_shadow = rgb(0, 20, 60)
 // a wall still shows behind them on a terminal with no color.
 fn Picture.dot_style(self, column: Int, row: Int, has_shades: Bool) -> Style {
   (upper, lower) = @cell(column, row)
-  if not upper.is_lit() and not lower.is_lit() {
+  if (not upper.is_lit() and not lower.is_lit()) or @has_only_a_fringe(column, row) {
     return @style_at(column, row, dot_light, has_shades)
   }
 
@@ -162,6 +164,15 @@ fn Picture.dot_style(self, column: Int, row: Int, has_shades: Bool) -> Style {
   }
 
   Style { color: behind.color(), background: :black, reverse: true }
+}
+
+// Whether all that's lit in a cell is the faint edge of something brighter in the next. There's
+// just one color behind dots, so lighting the cell for that would draw it most of a row too far.
+fn Picture.has_only_a_fringe(self, column: Int, row: Int) -> Bool {
+  (upper, lower) = @cell(column, row)
+  if upper.is_lit() == lower.is_lit() { return false }
+  (lit, next) = if upper.is_lit() { (upper, 2 * row - 1) } else { (lower, 2 * row + 2) }
+  0 <= next < @height and @pixels[next * @width + column].brightness() > lit.brightness() + 1.0
 }
 
 // Puts the picture at the top left of the frame. A terminal with 16 colors or none has no shades,

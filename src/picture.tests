@@ -37,6 +37,15 @@ test "a dotted line shows through what's lit, which keeps its color" {
     == Style { color: white.color(), background: :black, reverse: true }
 }
 
+test "dots beside a wall are lit for a half that it fills, but not for its faint edge" {
+  (top, is_lit) = each((1.0, true), (1.4, false))
+  var picture = blank()
+  picture.dotted_line(Spot { x: 0.0, y: 1.0 }, Spot { x: 4.0, y: 1.0 })
+  picture.fill_column(0, top, 4.0, white, 1.0)
+  expect (picture.painted(true).runs()[0][0].style.color == dot_shadow.color()) == is_lit
+  expect picture.painted(false).runs()[0][0].style.reverse == is_lit
+}
+
 test "what falls outside the picture is left out" (x: i8, y: i8) {
   var picture = blank()
   (from, to) = (Spot { x: F64(x), y: F64(y) }, Spot { x: F64(y), y: -F64(x) })

@@ -19,6 +19,10 @@ const furnace_opening = 54 * mm
 // Walls are drawn this many times as thick as they are, or a thin one would be lost in a pixel.
 const wall_emphasis = 1.25
 
+// No wall is drawn thinner than this many pixels. Wherever it falls, it then covers enough of one
+// pixel to show on a terminal that has no shades.
+const hairline = 1.4
+
 pub const gloom = rgb(20, 18, 20)
 const steel = rgb(175, 180, 190)
 
@@ -49,6 +53,24 @@ pub fn Camera.pixels(self, length: Int) -> F64 { F64(length) * @scale }
 
 // The distance from the pipe that a column of the screen shows.
 pub fn Camera.x_of(self, column: Int) -> Int { whole((F64(column) + 0.5 - @origin.x) / @scale) }
+
+// The stretch of a piece that a column of the screen shows, from `from` up to `to`.
+pub data Strip { column: Int, from: Size, to: Size }
+
+// Divides a piece among the columns, so that all of it is in one strip or another. The last strips
+// of a long piece may be off the screen.
+pub fn Camera.strips(self, length: Size) -> List<Strip> {
+  var strips = List<Strip>(), column = whole(@origin.x), from = 0
+  while from < length {
+    to = min(whole((F64(column + 1) - @origin.x) / @scale + 0.5), length)
+    if to > from { strips.push(Strip { column, from, to }) }
+    (column, from) = (column + 1, to)
+  }
+
+  strips
+}
+
+pub fn Strip.middle(self) -> Size { (@from + @to) / 2 }
 
 // Rigid glass is grey or blue, and soft glass glows from red up to white.
 const glows = [
@@ -180,7 +202,11 @@ fn draw_jet(edit picture: Picture, camera: Camera, bench: Bench, jet: Jet, clock
   }
 }
 
-// Draws the piece cut open, with each ring in its own light.
+// A stretch of one column, in pixels.
+data Span { top: F64, bottom: F64 }
+
+// Draws the piece cut open, with each ring in its own light. Each column is filled inward from the
+// outline, so no wall can spill out of it, however thick it is.
 pub fn draw_glass(
   edit picture: Picture,
   camera: Camera,
@@ -188,46 +214,60 @@ pub fn draw_glass(
   lights: [Light],
   turns: F64,
 ) {
-  shape = piece.outline()
-  for column in 0..picture.width {
-    x = camera.x_of(column)
-    section = shape.at(x) else continue
-    light = lights[piece.ring_at(x) else panic("the outline is longer than the glass")]
-    (y, radius) = (camera.spot(x, section.drop).y, camera.pixels(section.radius))
-    picture.fill_column(column, y - radius, y + radius, gloom.mix(light, 0.22), 0.9)
+  (shape, strips) = (piece.outline(), camera.strips(piece.length()))
+  spans = strips.map(strip => span_of(camera, shape, strip.from, strip.to))
+  mouth = span_of(camera, shape, 0, 1)
+  for at, strip in strips {
+    index = piece.ring_at(strip.middle()) else panic("a strip is past the tip")
+    (column, span, light) = (strip.column, spans[at], lights[index])
+    wall = max(camera.pixels(piece.wall(index)) * wall_emphasis, hairline)
+    hollow = hollow_in(spans, mouth, at, wall) else {
+      picture.fill_column(column, span.top, span.bottom, light, 1.0)
+      continue
+    }
+
+    picture.fill_column(column, span.top, span.bottom, gloom.mix(light, 0.22), 0.9)
 
     // A streak on the far wall goes round with the pipe.
-    streak = y + radius * 0.8 * (tau * (turns % 0.5)).cos()
-    picture.fill_column(column, streak - 0.6, streak + 0.6, gloom.mix(light, 0.36), 1.0)
-  }
+    swing = (span.bottom - span.top) * 0.8 * (tau * (turns % 0.5)).cos()
+    streak = (span.top + span.bottom + swing) / 2.0
+    (from, to) = (max(streak - 0.6, span.top), min(streak + 0.6, span.bottom))
+    picture.fill_column(column, from, to, gloom.mix(light, 0.36), 1.0)
 
-  for side in [-1, 1] {
-    line = wall_line(camera, piece, side)
-    for index in 0..=ring_count {
-      nearest = min(index, ring_count - 1)
-      radius = max(wall_pixels(camera, piece.wall(nearest)) / 2.0 - 0.5, -0.1)
-      picture.stroke(line[index], line[index + 1], radius, lights[nearest])
-    }
+    picture.fill_column(column, span.top, hollow.top, light, 1.0)
+    picture.fill_column(column, hollow.bottom, span.bottom, light, 1.0)
   }
 }
 
-fn wall_pixels(camera: Camera, wall: Size) -> F64 { camera.pixels(wall) * wall_emphasis }
+// The highest and the lowest that the outline reaches, from `from` up to `to`. Glass that's finer
+// than a hairline is widened to one.
+fn span_of(camera: Camera, shape: Outline, from: Size, to: Size) -> Span {
+  corners = shape.points.map(point => point.x).filter(x => from < x < to)
+  var span = Span { top: F64.infinity(), bottom: -F64.infinity() }
+  for x in corners + [from, to - 1] {
+    section = shape.at(x) else panic("a strip is past the tip")
+    (y, radius) = (camera.spot(x, section.drop).y, camera.pixels(section.radius))
+    span = Span { top: min(span.top, y - radius), bottom: max(span.bottom, y + radius) }
+  }
 
-// The middle of the upper (-1) or lower (1) wall, which lies just inside the outline.
-fn wall_line(camera: Camera, piece: Glass, side: Int) -> List<Spot> {
-  edge = edge_of(camera, piece.outline(), side)
-  List.filled_by(edge.size, index => {
-    (before, after) = (edge[max(index - 1, 0)], edge[min(index + 1, edge.size - 1)])
-    (across, down) = if index == edge.size - 1 {
-      (0.0, F64(-side))
-    } else {
-      (after.x - before.x, after.y - before.y)
+  lack = max(hairline - (span.bottom - span.top), 0.0)
+  Span { top: span.top - lack / 2.0, bottom: span.bottom + lack / 2.0 }
+}
+
+// The part of `spans[at]` that's more than `wall` from the outline, or none if the glass is solid
+// there. The tip is closed, and the other end opens into the pipe at `mouth`.
+fn hollow_in(spans: [Span], mouth: Span, at: Size, wall: F64) -> Span? {
+  var hollow = spans[at]
+  for near in at - whole(wall)..=at + whole(wall) {
+    span = if near < 0 { mouth } else { try spans.get(near) }
+    depth = (wall * wall - F64(near - at).powi(2)).sqrt()
+    hollow = Span {
+      top: max(hollow.top, span.top + depth),
+      bottom: min(hollow.bottom, span.bottom - depth),
     }
+  }
 
-    wall = piece.wall((index - 1).clamp(0, ring_count - 1))
-    inset = wall_pixels(camera, wall) / 2.0 * F64(side) / (across * across + down * down).sqrt()
-    Spot { x: edge[index].x + down * inset, y: edge[index].y - across * inset }
-  })
+  if hollow.top < hollow.bottom { hollow } else { none }
 }
 
 fn edge_of(camera: Camera, shape: Outline, side: Int) -> List<Spot> {
