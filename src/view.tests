@@ -818,3 +818,36 @@ test "a stub whose walls are thicker than it is wide is drawn as a stub" {
   expect List.filled_by(60, at => 8 + at).filter(column => not sight.lit_in(column).is_empty())
     == [8, 9, 10]
 }
+
+// The color of each bar in the gauge of the walls, and the column that it's in.
+fn Game.gauge(edit self) -> List<(Int, tui.Color)> {
+  frame = @frame()
+  row = frame.rows - 5 - @app.order.design().method.lines().size
+  var bars = List<(Int, tui.Color)>(), column = 0
+  for run in frame.runs()[row] {
+    for glyph in run.text.chars {
+      if glyph is '▁'..='█' { bars.push((column, run.style.color)) }
+      column += 1
+    }
+  }
+
+  bars
+}
+
+fn Game.is_all_green(edit self) -> Bool { @gauge().all(((_, color)) => color == ink.green.color()) }
+
+test "the gauge shows a thin wall that costs marks, even at the very tip" {
+  var game = Game.new(each((80, 24), (80, 20)))
+  _ = game.press("nF") + game.hold("", 60) + game.press(" ") + game.hold(" ", 79)
+  _ = game.hold("", 1) + game.press("F") + game.hold("", 40)
+  while game.app.bench.glass.length() < 101 * mm { _ = game.hold(" ", 1) }
+  expect game.gauge().any(((_, color)) => color == ink.gold.color())
+  expect game.press("\r").contains("Walls 92%")
+}
+
+test "the first flask has a gauge that's all green, and full marks for its walls" {
+  var game = Game.new(each((80, 24), (80, 20)))
+  game.make(:flask)
+  expect game.gauge().size > 30 and game.is_all_green()
+  expect game.press("\r").contains("Walls 100%")
+}
