@@ -313,3 +313,22 @@ pub fn fumbled(gestures: Gestures, made: Order? = none) -> Bench {
 
   hands.bench
 }
+
+type Length = Int where 6 <= it <= 57
+pub type Start = made(Order) | shortened(Length) | endangered(Cause)
+
+// Works on with no plan, from a shape that random moves would seldom reach.
+pub fn worked_from(start: Start, gestures: Gestures) -> Bench {
+  var bench = match start {
+    :made(order) => made_by_the_method(order)
+    :shortened(length) => shortened_to(length)
+    :endangered(cause) => warned_of(cause)
+  }
+
+  for step in moves_in(gestures) {
+    if step is some(move) { bench.apply(move) }
+    bench.tick()
+  }
+
+  bench
+}

@@ -237,27 +237,14 @@ test "each order's piece, a lump and a stub are drawn out to their outlines and 
   }
 }
 
-type Length = Int where 6 <= it <= 57
-type Start = made(Order) | shortened(Length) | endangered(hands.Cause)
-
 data Room { columns: Int where 80 <= it <= 200, rows: Int where 10 <= it <= 40 }
 
 test "any piece is drawn out to its outline and no further, in any window" (
-  start: Start,
+  start: hands.Start,
   gestures: hands.Gestures,
   order: Order,
   room: Room,
 ) {
-  var bench = match start {
-    :made(ordered) => made_by_the_method(ordered)
-    :shortened(length) => hands.shortened_to(length)
-    :endangered(cause) => hands.warned_of(cause)
-  }
-
-  for step in hands.moves_in(gestures) {
-    if step is some(move) { bench.apply(move) }
-    bench.tick()
-  }
-
+  bench = hands.worked_from(start, gestures)
   expect_drawn_as_judged(bench.glass, order, bench.tilt, room.columns, room.rows)
 }
