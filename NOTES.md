@@ -15,7 +15,7 @@
 9. A piece made without the torch and the air turns out and earns exactly as it did before they came, and a shelf from then still opens.
 10. Hurrying changes only how long I wait. The same moves, at the same moments of the glass's time, make exactly the same piece for the same pay.
 11. If I never press `h`, the game plays as it did before there was a hurry.
-12. What I see is what's judged. At the bench and at the verdict, the glass is drawn out to its outline and no further, to within a column or half a row. The glow, the flame and the air may lie outside it.
+12. What I see is what's judged. At the bench and at the verdict, the glass is drawn out to its outline and no further, to within a column or half a row. The glow, the flame and the air may lie outside it. If the whole piece is on the screen and its gauge is all green, its walls earn 100%.
 
 ## Other rules
 - Time stands still before the first move that works the glass, behind the help and the question about quitting, while the window is too small, and while the terminal is taking no output.
@@ -34,6 +34,8 @@
 - A piece that's on the pipe when the player quits isn't kept, so `q` asks first if it has been worked and isn't broken or sold. `y` quits, and any other key only goes back. Ctrl-C, Ctrl-Z and Ctrl-L still interrupt, suspend and redraw.
 - The order's dotted outline shows through whatever is in the picture, a wall included. A cell with dots has just one color behind them, so glass that fills half of one lights all of it.
 - A wall is drawn inward from the outline, a quarter thicker than it is, and never too thin to show. Where the walls leave no hollow, the glass is solid.
+- Each bar of the gauge shows the worst wall of all the glass in its column, out to the very tip. Ready to burst is worst, then too thin, then too thick, and of two alike, the one that's further from sound. If all are sound, it shows the middle one. The readout gives the wall under the tool.
+- A warning's `!` stays above the gauge, even if its spot hangs lower.
 - Any piece that has been worked can be cracked off, even during a warning, and it's shelved even if it earns nothing.
 - The pay is the price times the marks for the outline times the marks for the walls, rounded down. Time and temperature don't count.
 - The outline gets full marks if the area missed is within 5% of the order's, and none at 45%.

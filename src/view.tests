@@ -411,7 +411,7 @@ test "the readout and the gauge measure the glass at their own place" {
   // A bar gains an eighth of its height with each 0.7 mm of wall.
   gauge = screen.lines().first_where(line => line.contains("walls ")) else panic("there's no gauge")
   bars = gauge.char_list()[8..]
-  expect bars.size == (piece.length() + 2 * mm) / (4 * mm)
+  expect bars.size == piece.length().ceil_div(4 * mm)
   for column, bar in bars {
     wall = piece.wall(piece.ring_at(column * 4 * mm + 2 * mm) else panic("it's past the tip"))
     expect Int(bar) - Int('▁') == min(wall / 700, 7)

@@ -4,13 +4,15 @@ import extra/term_ui as ui
 import extra/tui { Frame, Key, Run, Style }
 import ./app { App }
 import ./bench { Bench, Move }
+import ./glass { Glass }
 import ./hazards { Hazard }
 import ./ink { plain, strong, tinted }
 import ./orders { Design }
 import ./outline { Section, in_mm, in_tenths, mm }
 import ./picture { Light, Picture, rgb, whole }
 import ./ring { Jet, Spin, Tilt, degree }
-import ./scene { Camera }
+import ./scene { Camera, Strip }
+import ./verdict
 
 const moves: List<(Key, Move)> = [
   (:char('f'), :heat_to_tool),
@@ -163,7 +165,9 @@ fn draw_warnings(edit frame: Frame, camera: Camera, bench: Bench) {
   for hazard in bench.warnings() {
     point = points[bench.strain(hazard).spot + 1]
     spot = camera.spot(point.x, point.section.drop + point.section.radius)
-    frame.put(whole(spot.x), whole(spot.y / 2.0), "!", alarm)
+
+    // A mark on the last row would hide a bar of the gauge.
+    frame.put(whole(spot.x), min(whole(spot.y / 2.0), frame.rows - 2), "!", alarm)
   }
 
   for row, hazard in bench.warnings() {
@@ -197,19 +201,54 @@ const bars = ["▁", "▂", "▃", "▄", "▅", "▆", "▇", "█"]
 fn draw_wall_gauge(edit frame: Frame, camera: Camera, bench: Bench, design: Design) {
   row = frame.rows - 1
   frame.put_row(whole(camera.origin.x) - 6, row, [tinted("walls", ink.grey)])
-  for column in whole(camera.origin.x + 0.5)..frame.columns {
-    index = bench.glass.ring_at(max(camera.x_of(column), 0)) else break
-    wall = bench.glass.wall(index)
-    frame.put_row(column, row, [
-      tinted(bars[min(wall / 700, bars.size - 1)], wall_light(wall, design)),
+  for strip in camera.strips(bench.glass.length()) {
+    wall = worst_wall(walls_in(strip, bench.glass), design)
+    frame.put_row(strip.column, row, [
+      tinted(bars[min(wall / 700, bars.size - 1)], soundness(wall, design).light),
     ])
   }
 }
 
-fn wall_light(wall: Size, design: Design) -> Light {
-  if wall < hazards.bursting_wall { return ink.red }
-  if wall < design.thinnest_wall { return ink.gold }
-  if wall > design.thickest_wall { ink.grey } else { ink.green }
+// The wall of each ring that's even partly in a strip. The one at its middle also leads the list,
+// since a bar shows that one if they're all sound.
+fn walls_in(strip: Strip, piece: Glass) -> List<Size> {
+  first = piece.ring_at(strip.from) else panic("a strip is past the tip")
+  middle = piece.ring_at(strip.middle()) else panic("a strip is past the tip")
+  last = piece.ring_at(strip.to - 1) else panic("a strip is past the tip")
+  [piece.wall(middle)] + List.filled_by(last + 1 - first, at => piece.wall(first + at))
+}
+
+// These run from the best to the worst.
+table Soundness | light: Light {
+  sound         | ink.green
+  too_thick     | ink.grey
+  too_thin      | ink.gold
+  bursting      | ink.red
+}
+
+fn soundness(wall: Size, design: Design) -> Soundness {
+  if wall < hazards.bursting_wall { return :bursting }
+  if wall < design.thinnest_wall { return :too_thin }
+  if wall > design.thickest_wall { :too_thick } else { :sound }
+}
+
+// Of two walls that are unsound in the same way, the one that's further from sound is the worse.
+fn worst_wall(walls: [Size], design: Design) -> Size {
+  require not walls.is_empty()
+
+  // It's one of the walls, and none of the others is of a worse kind.
+  claim walls.has(result)
+  claim every wall in walls {
+    Int(soundness(wall, design)) <= Int(soundness(result, design))
+  }
+
+  // A green bar never stands for a wall that would cost marks.
+  claim if soundness(result, design) is :sound {
+    every wall in walls { verdict.flaw(wall, design) == 0 }
+  }
+
+  walls.max_by(wall => (Int(soundness(wall, design)), verdict.flaw(wall, design)))
+    else panic("there are no walls")
 }
 
 fn tool_readout(bench: Bench, design: Design) -> List<Run> {
@@ -225,7 +264,7 @@ fn tool_readout(bench: Bench, design: Design) -> List<Run> {
     plain("   width {width_at(bench.glass.outline(), bench.tool)}"),
     tinted(" (wants {width_at(design.outline(), bench.tool)})", ink.blue),
     plain("   wall "),
-    tinted(in_tenths(wall), wall_light(wall, design)),
+    tinted(in_tenths(wall), soundness(wall, design).light),
     tinted(
       " (wants {in_tenths(design.thinnest_wall)}–{in_tenths(design.thickest_wall)})",
       ink.blue,
