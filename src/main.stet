@@ -61,7 +61,7 @@ fn play(edit app: App, home: Path) -> u8 {
   }
 }
 
-fn main() -> u8 {
+pub fn main() -> u8 {
   _ = cli.read<Options>("glassblower") catch e { return cli.report(e) }
   home = storage.folder() catch e { return io.report(2, "glassblower: {e}") }
 

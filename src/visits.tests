@@ -1,0 +1,62 @@
+// These tests play the whole game on a simulated machine, and read the screen as they go.
+import json
+import extra/tui
+import server/scenarios { HostProcess }
+import ./main
+import ./orders { Order }
+import ./shelf { Shelf }
+
+const shelf_file = "/data/glassblower/shelf.json"
+const cut_short = `{"pieces":[{"id":`
+
+fn at_the_game(player: fn(HostProcess)) {
+  scenarios.run(main.main, autostart: false, settings: ["XDG_DATA_HOME=/data"], () => {
+    game = scenarios.start_command("", has_terminal: true)
+    game.resize(80, 20)
+    player(game)
+  })
+}
+
+// Types these keys, and returns the screen a tenth of a second later.
+fn press(game: HostProcess, keys: Str) -> Text {
+  game.type_text(keys)
+  scenarios.wait(100ms)
+  var screen = tui.Pane.new(80, 20, 0)
+  _ = screen.push(game.terminal_output())
+  screen.frame(0).text()
+}
+
+fn orders_in_the_file() -> List<Order> {
+  saved = scenarios.read_file(shelf_file) else return []
+  stock = json.decode_saved<Shelf>(saved) catch e { panic("the shelf is damaged: {e}") }
+  stock.pieces.map(piece => piece.order)
+}
+
+// Sells a flask, cuts the shelf's file short, and sells a float. Returns the screen.
+fn sell_onto_a_damaged_shelf(game: HostProcess) -> Text {
+  _ = press(game, " \r") + press(game, "n")
+  scenarios.write_file(shelf_file, cut_short)
+  press(game, " \r")
+}
+
+test "q asks before it loses a sold piece, and the messages say which file to mend" with scenarios {
+  at_the_game(game => {
+    verdict = sell_onto_a_damaged_shelf(game)
+    expect verdict.contains("Not saved yet: shelf.json: must be JSON, but ends too soon")
+    expect press(game, "q").contains("lose 1 sold piece?")
+    expect press(game, "n") == verdict
+    _ = press(game, "qy")
+    expect game.exit_code() == 1 and game.terminal_output().contains(shelf_file)
+    expect scenarios.read_file(shelf_file) == cut_short
+  })
+}
+
+test "y tries one last save" with scenarios {
+  at_the_game(game => {
+    _ = sell_onto_a_damaged_shelf(game)
+    expect press(game, "q").contains("lose 1 sold piece?")
+    scenarios.remove_file(shelf_file)
+    _ = press(game, "y")
+    expect game.exit_code() == 0 and orders_in_the_file() == [:float]
+  })
+}
