@@ -60,3 +60,71 @@ test "y tries one last save" with scenarios {
     expect game.exit_code() == 0 and orders_in_the_file() == [:float]
   })
 }
+
+// The keys that lead from a verdict to each of the other screens.
+table Place   | keys: Str | is_working: Bool {
+  verdict     | ""        | false
+  shelf       | "s"       | false
+  fresh_lump  | "n"       | false
+  help        | "n?"      | false
+  at_work     | "nF"      | true
+  help_midway | "nF?"     | true
+}
+
+// A pause is none at all, less than it takes to begin a save, more, or more than a retry takes.
+table Pause | length: Duration {
+  instant   | 0s
+  blink     | 20ms
+  moment    | 200ms
+  rest      | 6s
+}
+
+data Turn { is_disk_full: Bool, pause: Pause }
+type Sales = List<Turn> where 1 <= it.size <= 4
+
+fn take_turn(game: HostProcess, turn: Turn, keys: Str) {
+  scenarios.main_host().edit_disk(disk => {
+    disk.free_bytes = if turn.is_disk_full { 0 } else { 1_000_000 }
+  })
+
+  game.type_text(keys)
+  if turn.pause is not :instant { scenarios.wait(turn.pause.length) }
+}
+
+test "whatever came before, q quits only if there's nothing to lose, and else says what" (
+  sales: Sales,
+  place: Place,
+  last: Turn,
+  is_window_small: Bool,
+) with scenarios {
+  at_the_game(game => {
+    for index, sale in sales {
+      take_turn(game, sale, if index == 0 { " \r" } else { "n \r" })
+    }
+
+    take_turn(game, last, place.keys)
+    if is_window_small {
+      scenarios.wait(1ms)
+      game.resize(50, 10)
+    }
+
+    screen = press(game, "q")
+    lost = sales.size - orders_in_the_file().size
+    expect last.is_disk_full or lost == 0
+    if lost == 0 and not place.is_working {
+      expect game.exit_code() == 0
+      return
+    }
+
+    expect game.exit_code() is none and screen.contains("Any other key")
+    if lost == 0 {
+      expect screen.contains("lose this piece?")
+    } else {
+      expect screen.contains("lose {lost} sold piece")
+      expect screen.contains("in progress") == place.is_working
+    }
+
+    _ = press(game, "y")
+    expect game.exit_code() == if lost == 0 { 0 } else { 1 }
+  })
+}
