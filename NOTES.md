@@ -16,6 +16,7 @@
 10. Hurrying changes only how long I wait. The same moves, at the same moments of the glass's time, make exactly the same piece for the same pay.
 11. If I never press `h`, the game plays as it did before there was a hurry.
 12. What I see is what's judged. At the bench and at the verdict, the glass is drawn out to its outline and no further, to within a column or half a row. The glow, the flame and the air may lie outside it. If the whole piece is on the screen and its gauge is all green, its walls earn 100%.
+13. `q` never loses a piece that I've sold without asking me first.
 
 ## Other rules
 - Time stands still before the first move that works the glass, behind the help and the question about quitting, while the window is too small, and while the terminal is taking no output.
@@ -31,7 +32,8 @@
 - A piece bursts if a soft wall under 0.7 mm is blown, stretched or spun fast. It cracks if any part stays under 350°, whether it was left to cool or the air chilled it, or if rigid glass is pinched. It melts through if the torch is lit, and the glass under the tool is over 1050° with a wall under 1.5 mm. While any of it is soft, it falls if it sags more than 45 mm with the spin slow or stopped, or if it's stretched or blown when it's over 225 mm long.
 - A warning names each key that has to be pressed, and how often, for the controls as they're set just then. It stops naming a key once that's done, and stays up until the strain has eased. Until then it rules out every move that would add to the strain, and one that's made anyway burns on from where the fuse is.
 - A broken or scrapped piece costs nothing, earns nothing and isn't shelved. A broken one is no longer measured, and only the keys that still do something are listed.
-- A piece that's on the pipe when the player quits isn't kept, so `q` asks first if it has been worked and isn't broken or sold. `y` quits, and any other key only goes back. Ctrl-C, Ctrl-Z and Ctrl-L still interrupt, suspend and redraw.
+- A piece that's on the pipe when the player quits isn't kept, so `q` asks first if it has been worked and isn't broken or sold. `q` also tries at once to save any sold pieces, and asks if it can't, on every screen. `y` tries one last save and quits, and any other key only goes back. Ctrl-C and signals never ask, and Ctrl-Z and Ctrl-L still suspend and redraw.
+- The question says how many sold pieces would be lost just then, and mentions any piece in progress. If a save works meanwhile and leaves nothing to lose, it says so, and still waits for an answer.
 - The order's dotted outline shows through whatever is in the picture, a wall included. A cell with dots has just one color behind them, so glass that fills half of one lights all of it.
 - A wall is drawn inward from the outline, a quarter thicker than it is, and never too thin to show. Where the walls leave no hollow, the glass is solid.
 - Each bar of the gauge shows the worst wall of all the glass in its column, out to the very tip. Ready to burst is worst, then too thin, then too thick, and of two alike, the one that's further from sound. If all are sound, it shows the middle one. The readout gives the wall under the tool.
@@ -45,4 +47,4 @@
 - The customers come in a fixed round, and any can be skipped or served again. A visit begins with the one after the last who was served.
 - After each save, the shelf shows what its file holds, which may include another game's pieces.
 - If the shelf's file can't be read, the game leaves it alone, says why and exits with 1.
-- If a save fails, the game says so, goes on, and tries again every five seconds and at the end. If that last try fails, it exits with 1.
+- If a save fails, the game says so and names the file, goes on, and tries again every five seconds, at `q` and at the end. If that last try fails, it gives the file's whole path and exits with 1.

@@ -22,7 +22,7 @@ pub data App {
   // This is set once the piece has been cracked off.
   sale: Sale? = none,
   aside: Aside? = none,
-  // The player has pressed q with a piece in progress, and has yet to answer. The glass waits.
+  // The player has pressed q with something to lose, and has yet to answer. The glass waits.
   is_asked_to_quit: Bool = false,
   // The whole state is copied for each event, so the shelf, which grows, is shared.
   shelf: Frozen<Shelf> = Frozen.of(Shelf.new()),

@@ -4,6 +4,7 @@
 import cli
 import io
 import screen_io { ScreenIo }
+import system
 import terminal
 import extra/term_ui as ui
 import ./app { App }
@@ -24,11 +25,20 @@ fn save(edit app: App, home: Path) {
   if not app.unsaved.is_empty() { app.mark_saved(storage.add(home, app.unsaved)) }
 }
 
-// The game goes on after a save fails, and the save is tried again.
+// The game goes on after a save fails. The file's whole path would crowd the reason off the screen.
+fn try_saving(edit app: App, home: Path) {
+  save(edit app, home) catch e {
+    app.save_problem = match e {
+      io.Error(problem) => io.Error { ..problem, path: storage.file_name }.unquoted()
+      else => "{storage.file_name}: {e}"
+    }
+  }
+}
+
 fn autosave(edit app: App, home: Path) {
   if app.unsaved.is_empty() { return }
   if ui.every("save", if app.save_problem is none { save_delay } else { retry_delay }) {
-    save(edit app, home) catch e { app.save_problem = "{e}" }
+    try_saving(edit app, home)
   }
 }
 
@@ -39,7 +49,12 @@ fn run_on_screen(edit app: App, home: Path) -> ui.Ending {
   (ending, received) = terminal.full_screen(time_to_stop, screen => {
     with Output = Backlog.new(), ScreenIo = screen.io(), ScreenIo = display.Watched {} {
       ui.run(edit app, options, (edit draft, edit provider) => with ui.View = edit provider {
-        view.show(edit draft, has_shades, is_behind: Output.is_behind())
+        view.show(
+          edit draft,
+          has_shades,
+          is_behind: Output.is_behind(),
+          (edit now) => try_saving(edit now, home),
+        )
         autosave(edit draft, home)
       })
     }
@@ -76,7 +91,11 @@ pub fn main() -> u8 {
   var app = App.new(saved)
   exit_code = play(edit app, home)
   save(edit app, home) catch e {
-    return io.report(1, "glassblower: couldn't save {app.unsaved.size} of your pieces: {e}")
+    path = system.unquoted_line(storage.file_in(home).display())
+    return io.report(
+      1,
+      "glassblower: couldn't save {app.unsaved.size} of your pieces in {path}: {e}",
+    )
   }
 
   exit_code

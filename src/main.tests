@@ -77,8 +77,9 @@ test "a piece is saved even if the player leaves at once" {
 test "a save that keeps failing is reported, on the screen and at the end" {
   run_as_written()
   Fs.free_bytes = 0
-  expect visit() == 1 and Stdout.out.contains("Not saved yet")
-  expect Log.lines.any(line => line.contains("couldn't save 1 of your pieces"))
+  Stdin.after(1s, "y")
+  expect visit() == 1 and Stdout.out.contains("Not saved yet: shelf.json: the disk is full")
+  expect Log.lines.any(line => line.contains("couldn't save 1 of your pieces in {home}/shelf.json"))
 }
 
 fn saved_count() -> Size { storage.load(home).pieces.size }

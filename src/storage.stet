@@ -13,7 +13,9 @@ pub fn folder() -> Path fails settings.Invalid {
     else fail settings.invalid("HOME", "it isn't set")
 }
 
-pub fn file_in(home: Path) -> Path { "{home}/shelf.json" }
+pub const file_name = "shelf.json"
+
+pub fn file_in(home: Path) -> Path { "{home}/{file_name}" }
 
 pub fn load(home: Path) -> Shelf {
   saved = io.read(file_in(home)) catch io.Error { reason: :missing, .. } { return Shelf.new() }

@@ -12,10 +12,15 @@ const min_rows = 20
 
 // This runs again after every key or timer, so change the state only inside a handler, such as
 // `if ui.is_pressed(…)` or `if ui.every(…)`. `is_behind` is true while the terminal has yet to
-// take an earlier frame.
-pub fn show(edit app: App, has_shades: Bool, is_behind: Bool) {
+// take an earlier frame. `try_saving` saves any unsaved pieces at once, if it can.
+pub fn show(edit app: App, has_shades: Bool, is_behind: Bool, try_saving: fn(edit App)) {
   if ui.is_pressed(:char('q')) {
-    if app.is_working() { app.is_asked_to_quit = true } else { ui.quit() }
+    try_saving(edit app)
+    if app.is_working() or not app.unsaved.is_empty() {
+      app.is_asked_to_quit = true
+    } else {
+      ui.quit()
+    }
   }
 
   ui.with_size((columns, rows) => ui.column(height: :fill, style: ink.page, () => {
@@ -48,9 +53,22 @@ fn ask_about_quitting(edit app: App) {
     }
   })
 
-  ui.dialog("quit", "Quit, and lose this piece?", width: :fixed(40), () => {
+  ui.dialog("quit", question(app), width: :fixed(40), () => {
+    if app.is_working() and not app.unsaved.is_empty() {
+      ui.text("The piece in progress would go too.")
+    }
+
     ink.line(ink.keys([("y", "quit"), ("Any other key", "go back")]))
   })
+}
+
+// Saving goes on behind the question, so there may be nothing left to lose.
+fn question(app: App) -> Text {
+  if not app.unsaved.is_empty() {
+    return "Quit, and lose {app.unsaved.size.with_noun("sold piece")}?"
+  }
+
+  if app.is_working() { "Quit, and lose this piece?" } else { "Everything is saved now. Quit?" }
 }
 
 fn heading(app: App) {

@@ -19,7 +19,8 @@ const right = "\x1b[C"
 const backspace = "\x7f"
 const tick = 50ms
 
-type Game { app: App, session: ui.Session }
+// Unless `can_save`, sold pieces stay unsaved.
+type Game { app: App, session: ui.Session, can_save: Bool = false }
 
 fn Game.new(size: (Int, Int) = (80, 24)) -> Game {
   var game = Game { app: App {}, session: ui.Session.new(size) }
@@ -29,7 +30,9 @@ fn Game.new(size: (Int, Int) = (80, 24)) -> Game {
 
 fn Game.frame(edit self) -> Frame {
   @session.render((edit provider) => with ui.View = edit provider {
-    show(edit @app, true, is_behind: false)
+    show(edit @app, true, is_behind: false, (edit app) => {
+      if @can_save { app.mark_saved(copy app.shelf) }
+    })
   })
 }
 
@@ -483,6 +486,7 @@ test "q and then y quits, from the bench, the help or a window that's too small"
 
 test "q quits at once before the first move, after a verdict, and once a piece is broken" {
   var game = Game.new((80, 20))
+  game.can_save = true
   _ = game.press(each("", right, " \r"))
   if each(false, true) {
     game.app.bench = hands.warned_of(:spun_thin)

@@ -128,3 +128,36 @@ test "whatever came before, q quits only if there's nothing to lose, and else sa
     expect game.exit_code() == if lost == 0 { 0 } else { 1 }
   })
 }
+
+test "with a sound file, Enter and then q at once saves the piece and asks nothing" with scenarios {
+  at_the_game(game => {
+    _ = press(game, " \rq")
+    expect game.exit_code() == 0 and orders_in_the_file() == [:flask]
+  })
+}
+
+test "the question keeps up with a save that works while it's open" with scenarios {
+  (keys, question) = each(("", "Everything is saved now. Quit?"), ("nF", "lose this piece?"))
+  at_the_game(game => {
+    _ = sell_onto_a_damaged_shelf(game) + press(game, "n \r")
+    expect press(game, keys + "q").contains("lose 2 sold pieces?")
+    scenarios.remove_file(shelf_file)
+    scenarios.wait(5s)
+    screen = press(game, "")
+    expect screen.contains(question)
+      and not screen.contains("Not saved")
+      and not screen.contains("…")
+    _ = press(game, "y")
+    expect game.exit_code() == 0 and orders_in_the_file() == [:float, :vase]
+  })
+}
+
+test "Ctrl-C and signals don't ask, and the game says what it couldn't save" with scenarios {
+  is_signal = each(false, true)
+  at_the_game(game => {
+    _ = sell_onto_a_damaged_shelf(game)
+    if is_signal { game.signal(:term) } else { game.type_text("\x03") }
+    expect game.wait_for_exit(100ms) is not none
+    expect game.terminal_output().contains("couldn't save 1 of your pieces in {shelf_file}")
+  })
+}
