@@ -925,3 +925,25 @@ test "a warning's mark hides no bar, however low its spot hangs" {
   expect game.screen().contains(Hazard.melt.alarm)
   game.expect_honest_gauge()
 }
+
+const ctrl_h = "\x08"
+
+test "Ctrl-H starts over, from a stretch or a burst, and starts no hurry" {
+  var game = Game.new()
+  _ = game.press(down) + game.hold("", 20)
+  if each(false, true) {
+    game.app.bench = hands.warned_of(:spun_thin)
+    while game.app.bench.loss is none { game.app.tick() }
+  }
+
+  expect game.press(ctrl_h).contains("Length 57 mm") and not game.app.is_hurrying
+  expect game.hold("", 5).contains("The glass will wait") and game.app.bench == App {}.bench
+}
+
+test "Ctrl-H only goes back from the question about quitting, and does nothing at a verdict" {
+  var game = Game.new()
+  (work, aside) = each((down, "q"), (down + "\r", ""))
+  (screen, before) = (game.press(work), copy game.app.bench)
+  expect game.press(aside + ctrl_h) == screen and game.app.bench == before
+  expect not game.app.is_hurrying and not game.session.has_quit()
+}
