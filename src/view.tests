@@ -947,3 +947,22 @@ test "Ctrl-H only goes back from the question about quitting, and does nothing a
   expect game.press(aside + ctrl_h) == screen and game.app.bench == before
   expect not game.app.is_hurrying and not game.session.has_quit()
 }
+
+// Each choice is one of the keys that the screen is listening for.
+test "after any keys, Ctrl-H does just what Backspace does" (choices: Choices, is_broken: Bool) {
+  var game = Game.new((80, 20))
+  if is_broken {
+    game.app.bench = hands.warned_of(:spun_thin)
+    while game.app.bench.loss is none { game.app.tick() }
+  }
+
+  for choice in choices {
+    events = game.session.active_events()
+    game.session.send_event(events[choice % events.size])
+    _ = game.hold("", 1)
+    var usual = Game.new((80, 20)), other = Game.new((80, 20))
+    (usual.app, other.app) = (game.app, game.app)
+    expect usual.screen() + usual.press(backspace) == other.screen() + other.press(ctrl_h)
+    expect usual.app.bench == other.app.bench and usual.app.is_hurrying == other.app.is_hurrying
+  }
+}
