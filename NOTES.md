@@ -34,6 +34,7 @@
 - A broken or scrapped piece costs nothing, earns nothing and isn't shelved. A broken one is no longer measured, and only the keys that still do something are listed.
 - A piece that's on the pipe when the player quits isn't kept, so `q` asks first if it has been worked and isn't broken or sold. `q` also tries at once to save any sold pieces, and asks if it can't, on every screen. `y` tries one last save and quits, and any other key only goes back. Ctrl-C and signals never ask, and Ctrl-Z and Ctrl-L still suspend and redraw.
 - The question says how many sold pieces would be lost just then, and mentions any piece in progress. If a save works meanwhile and leaves nothing to lose, it says so, and still waits for an answer.
+- Ctrl-H does just what Backspace does, everywhere.
 - The order's dotted outline shows through whatever is in the picture, a wall included. A cell with dots has just one color behind them, so glass that fills half of one lights all of it.
 - A wall is drawn inward from the outline, a quarter thicker than it is, and never too thin to show. Where the walls leave no hollow, the glass is solid.
 - Each bar of the gauge shows the worst wall of all the glass in its column, out to the very tip. Ready to burst is worst, then too thin, then too thick, and of two alike, the one that's further from sound. If all are sound, it shows the middle one. The readout gives the wall under the tool.

@@ -17,7 +17,7 @@ It needs a window of at least 80 by 20, and looks best in a larger one with true
 | `a` `d` | Spin slower (it droops) or faster (it flares) |
 | `h` | Hurry, so that time runs four times as fast. Another `h`, a puff or a pinch ends it |
 | Enter | Crack it off and hear the verdict |
-| Backspace | Start over with a fresh lump. After a verdict, that's `r` |
+| Backspace, Ctrl-H | Start over with a fresh lump. After a verdict, that's `r` |
 | `n`, `s` | Between pieces, go to the next order, or look at the shelf |
 | `?`, `q` | Help at the bench, and quit. With a piece in progress, `q` asks first, and `y` says yes |
 

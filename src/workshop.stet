@@ -45,7 +45,9 @@ pub fn show(edit app: App, has_shades: Bool, is_behind: Bool) {
   if not app.is_working() and ui.is_pressed(:char('n')) { app.begin(app.order.next()) }
   if not app.is_working() and ui.is_pressed(:char('s')) { app.open_shelf() }
   if ui.is_pressed(:char('?')) { app.aside = :help }
-  if ui.is_pressed(:backspace) { app.begin(app.order) }
+
+  // Some terminals send Backspace as Ctrl-H.
+  if ui.is_pressed(:backspace) or ui.is_pressed(:char('h'), mods: :ctrl) { app.begin(app.order) }
 
   design = app.order.design()
   ui.row(() => {
