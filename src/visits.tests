@@ -161,3 +161,17 @@ test "Ctrl-C and signals don't ask, and the game says what it couldn't save" wit
     expect game.terminal_output().contains("couldn't save 1 of your pieces in {shelf_file}")
   })
 }
+
+test "the selected piece stays selected when a save leaves it alone on the shelf" with scenarios {
+  at_the_game(game => {
+    _ = sell_onto_a_damaged_shelf(game)
+    expect press(game, "s").contains("Net float for Bram the fisherman   2 of 2")
+    scenarios.remove_file(shelf_file)
+    scenarios.wait(5s)
+    screen = press(game, "")
+    expect screen.contains("Net float for Bram the fisherman   1 of 1")
+    expect screen.contains("Paid 0 of 25") and screen.contains("▸ 0 ◂")
+    _ = press(game, "q")
+    expect game.exit_code() == 0
+  })
+}
