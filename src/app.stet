@@ -175,5 +175,20 @@ pub fn App.crack_off(edit self, id: Str) {
 pub fn App.open_shelf(edit self) { @aside = :shelf(max(@shelf.pieces.size - 1, 0)) }
 
 pub fn App.mark_saved(edit self, take saved: Shelf) {
+  // An open shelf stays open, at the same piece if that's still there, and otherwise at the last.
+  claim if old @aside is some(:shelf(was)) {
+    @aside is some(:shelf(now))
+      and if (old @shelf).pieces.get(was) is some(piece) and @shelf.has(piece.id) {
+        @shelf.pieces.get(now)?.id == piece.id
+      } else {
+        now == max(@shelf.pieces.size - 1, 0)
+      }
+  } else {
+    @aside == old @aside
+  }
+
+  // So a piece is selected whenever there is one.
+  claim if @aside is some(:shelf(now)) { now < @shelf.pieces.size or @shelf.pieces.is_empty() }
+
   (@shelf, @unsaved, @save_problem) = (Frozen.of(saved), [], none)
 }

@@ -966,3 +966,33 @@ test "after any keys, Ctrl-H does just what Backspace does" (choices: Choices, i
     expect usual.app.bench == other.app.bench and usual.app.is_hurrying == other.app.is_hurrying
   }
 }
+
+// The orders stand in for the pieces' ids, so that two shelves often share some.
+fn shelf_of(orders: [Order]) -> shelf.Shelf {
+  var stock = shelf.Shelf.new()
+  shape = glass.Glass.gather().outline()
+  for order in orders {
+    stock.add(shelf.Piece { id: order.name, order, outline: shape, shape: 0, walls: 0, pay: 0 })
+  }
+
+  stock
+}
+
+test "whatever a save leaves on the shelf, the right piece is named, or else there's none" (
+  before: List<Order>,
+  steps_left: u8,
+  after: List<Order>,
+) {
+  var game = Game.new((80, 20))
+  game.app = App.new(shelf_of(before))
+  opened = game.press("s" + left.repeat(steps_left % 4))
+  was = Order.all.first_where(order => opened.contains(order.design().title))
+  game.app.mark_saved(shelf_of(after))
+
+  (screen, orders) = (game.screen(), game.app.shelf.pieces.map(piece => piece.order))
+  expect screen.contains("nothing here") == orders.is_empty()
+  if orders.is_empty() { return }
+  at = orders.find_where(order => order == was) else (orders.size - 1)
+  design = orders[at].design()
+  expect screen.contains("{design.title} for {design.customer}   {at + 1} of {orders.size}")
+}
