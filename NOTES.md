@@ -46,6 +46,6 @@
 - A remark on width gives its worst spot that's more than 8 mm from both tips, the piece's and the order's, if it has such a spot. It says to torch it, and then to puff or pinch.
 - The pipette, the beads and the dumbbell follow the retort, and pay more than it does. Each one's method earns at least 85% of the price with no warning, and at least a fifth of the price less without the torch and the air.
 - The customers come in a fixed round, and any can be skipped or served again. A visit begins with the one after the last who was served.
-- After each save, the shelf shows what its file holds, which may include another game's pieces.
+- After each save, the shelf shows what its file holds, which may include another game's pieces. The selected piece stays selected if it's still there, and otherwise the last one is. Only an empty shelf says that it's empty.
 - If the shelf's file can't be read, the game leaves it alone, says why and exits with 1.
 - If a save fails, the game says so and names the file, goes on, and tries again every five seconds, at `q` and at the end. If that last try fails, it gives the file's whole path and exits with 1.

@@ -190,5 +190,11 @@ pub fn App.mark_saved(edit self, take saved: Shelf) {
   // So a piece is selected whenever there is one.
   claim if @aside is some(:shelf(now)) { now < @shelf.pieces.size or @shelf.pieces.is_empty() }
 
+  if @aside is some(:shelf(selected)) {
+    id = @shelf.pieces.get(selected)?.id
+    kept = saved.pieces.find_where(piece => piece.id == id)
+    @aside = :shelf(kept else max(saved.pieces.size - 1, 0))
+  }
+
   (@shelf, @unsaved, @save_problem) = (Frozen.of(saved), [], none)
 }
