@@ -1,5 +1,7 @@
 # Reviews
 
+Both bugs below have since been fixed, and so have the points about Ctrl-H, the gauge and quitting with a piece unsaved. The owner settled the other questions as the game stood, and NOTES.md has those rules.
+
 ## 2027-01-06, at e69ce2c
 
 ### Bugs, worst first
