@@ -804,11 +804,13 @@ test "the glass never grows wider on the screen while it's pinched" {
   }
 }
 
-test "the pipette's first pinch is drawn about as wide as the dots" {
+test "the pipette's first pinch is drawn about as wide as the dots, and its pay is as it was" {
   var game = Game.new(each((80, 20), (160, 40)))
   _ = game.press("n".repeat(7) + right.repeat(3) + "p") + game.hold("p", 56)
   expect game.hold("", 4).contains("width 16 (wants 17)")
   _ = game.sight().expect_width(40 * mm, 17 * mm)
+  game.make(:pipette)
+  expect game.press("\r").contains("Paid 85 of 90")
 }
 
 test "a stub whose walls are thicker than it is wide is drawn as a stub" {
