@@ -104,7 +104,8 @@ test "whatever came before, q quits only if there's nothing to lose, and else sa
 
     take_turn(game, last, place.keys)
     if is_window_small {
-      scenarios.wait(1ms)
+      // A window that's too small takes no keys, so the game has to have read them first.
+      scenarios.wait(100ms)
       game.resize(50, 10)
     }
 
