@@ -32,7 +32,7 @@ It needs a window of at least 80 by 20, and looks best in a larger one with true
 The shelf is saved in `$XDG_DATA_HOME/glassblower/shelf.json`, or else in `~/.local/share/glassblower/shelf.json`. Deleting it starts afresh. If the screen says "Not saved yet", mend or delete that file, or make room for it, and the game saves within five seconds.
 
 ## What's proved
-The bubble is a row of 32 rings, and its time passes in ticks, 20 to a second. The proofs are about the game's rules, and assume that the code doesn't panic. What the keys do, what's on the screen, the time on the clock and the shelf's file are only tested. REVIEWS.md has what past reviews found.
+The bubble is a row of 32 rings, and its time passes in ticks, 20 to a second. The proofs are about the game's rules, and assume that the code doesn't panic. What the keys do, what's on the screen, the time on the clock and the shelf's file are only tested.
 - **Blowing only spreads the glass.** Nothing at the bench changes how much glass a ring has, and its wall is that glass divided by its surface. That the surface matches the outline is only tested.
 - **A cold ring holds its shape.** At 700° or less, it keeps its radius, its length and its bend, whatever you do. But soft glass nearby can still skew it or change its wall, and with the torch that can be a lot: a cold bulb turns oval as its neck sags, and a cold wall can thin by nearly a third.
 - **Hot, thin walls swell first.** A puff widens a hotter, thinner ring by at least as large a share as a cooler, thicker one, apart from rounding. It does widen any ring that's at least 800° and 10 mm across, with a wall of 10 mm or less. Both rules leave out the 24 mm that the pipe steadies, and rings at the limits of 2 mm or 160 mm across. A puff never narrows a ring, though stretching, pinching or smoothing may do so meanwhile. That a puff at the bench reaches the glass is only tested.
