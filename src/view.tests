@@ -1,58 +1,14 @@
-// A Session runs the view with no terminal.
 import extra/tui { Frame }
-import ./eyes
+import ./game {
+  Choices, Game, Sight, backspace, column_of, ctrl_h, down, home, left, right, tick, up,
+}
 import ./hands { Cause }
 import ./hazards { Hazard }
 import ./orders { Order }
 import ./shelf
 import ./ring
-import ./scene
 import ./outline { mm }
-import ./picture
 import ./glass
-
-const down = "\x1b[B"
-const up = "\x1b[A"
-const left = "\x1b[D"
-const home = "\x1b[H"
-const right = "\x1b[C"
-const backspace = "\x7f"
-const tick = 50ms
-
-// Unless `can_save`, sold pieces stay unsaved.
-type Game { app: App, session: ui.Session, can_save: Bool = false }
-
-fn Game.new(size: (Int, Int) = (80, 24)) -> Game {
-  var game = Game { app: App {}, session: ui.Session.new(size) }
-  _ = game.screen()
-  game
-}
-
-fn Game.frame(edit self) -> Frame {
-  @session.render((edit provider) => with ui.View = edit provider {
-    show(edit @app, true, is_behind: false, (edit app) => {
-      if @can_save { app.mark_saved(copy app.shelf) }
-    })
-  })
-}
-
-fn Game.screen(edit self) -> Text { @frame().text() }
-
-fn Game.press(edit self, keys: Str) -> Text {
-  @session.send_keys(keys)
-  @screen()
-}
-
-// Lets time pass, with these keys held down.
-fn Game.hold(edit self, keys: Str, ticks: Int) -> Text {
-  for _ in 1..ticks {
-    @session.advance(tick)
-    _ = @press(keys)
-  }
-
-  @session.advance(tick)
-  @press(keys)
-}
 
 test "the first customer wants a flask, and its outline waits around the lump" {
   var game = Game.new()
@@ -136,12 +92,6 @@ test "every frame of the two seconds before a piece breaks shows the warning" {
   expect game.press(backspace).contains("Length 57 mm")
 }
 
-// The row of the screen that warns of this hazard.
-fn Game.warning(edit self, hazard: Hazard) -> Text {
-  @screen().lines().first_where(line => line.contains(hazard.alarm))
-    else panic("there's no warning")
-}
-
 test "pressing just the keys that a warning shows, a second and a half late, saves the piece" {
   cause = each(Cause.all)
   var game = Game.new((80, 20))
@@ -193,12 +143,6 @@ test "warnings that come together each have a row, with a fuse that burns down" 
   expect game.warning(:crush).contains(" ██████████") and game.app.bench.loss is none
 }
 
-// The column of the first row that has this text.
-fn column_of(text: Str, screen: Str) -> Int {
-  row = screen.lines().first_where(line => line.contains(text)) else panic("{text} isn't there")
-  row.cut_text(text).0.char_count()
-}
-
 test "a warning marks the thinnest wall, the coldest glass or the pinched spot" {
   cause = each(Cause.blown_thin, :left_to_cool, :pinched_cold)
   var game = Game.new((160, 40))
@@ -212,8 +156,7 @@ test "a warning marks the thinnest wall, the coldest glass or the pinched spot" 
 
   index = found else panic("there's no such ring")
   below_the_banner = game.screen().lines()[3..].join("\n")
-  spot = scene.Camera.new(160, 32, :level).spot(piece.middle(index), 0)
-  expect column_of("!", below_the_banner) == picture.whole(spot.x)
+  expect column_of("!", below_the_banner) == game.sight().column_at(piece.middle(index))
 }
 
 test "the glass waits while the window is too small to show a warning" {
@@ -230,11 +173,6 @@ test "a screen of any size can be drawn" (columns: u8, rows: u8) {
   _ = game.hold("F", 1)
 }
 
-fn Game.make(edit self, order: Order) {
-  @app.begin(order)
-  @app.bench = hands.made_by_the_method(order)
-}
-
 test "cracking a piece off gets it paid for, and then the next customer comes" {
   var game = Game.new()
   game.make(:flask)
@@ -244,17 +182,14 @@ test "cracking a piece off gets it paid for, and then the next customer comes" {
 
 // Each remark is in the list, and its number is on the picture, at the place that it's about.
 fn Game.expect_remarks_shown(edit self) {
-  frame = @frame()
-  (screen, sale) = (frame.text(), @app.sale else panic("it wasn't sold"))
-
-  // Four rows of text, and the remarks, share the screen with the picture.
-  camera = scene.Camera.new(frame.columns, frame.rows - 4 - sale.remarks.size, :level)
+  (screen, sight) = (@screen(), @sight())
+  sale = @app.sale else panic("it wasn't sold")
   for index, remark in sale.remarks {
     expect screen.contains("{index + 1} {remark.words(@app.order.design())}")
     column = column_of("{if index % 2 == 0 { "▼" } else { "▲" }}{index + 1}", screen)
 
     // A marker may step aside for one that came before it.
-    expect 0 <= picture.whole(camera.spot(remark.x, 0).x) - column <= 3 * index
+    expect 0 <= sight.column_at(remark.x) - column <= 3 * index
   }
 }
 
@@ -269,15 +204,13 @@ test "each remark's number is on the picture as well as in the list" {
 test "neither an untouched lump nor a broken piece can be sold" {
   var game = Game.new()
   expect not game.press("\r").contains("Paid")
-  game.app.bench = hands.warned_of(:left_to_cool)
-  while game.app.bench.loss is none { game.app.tick() }
+  game.lose_piece(:left_to_cool)
   expect not game.press("\r").contains("Paid")
 }
 
 test "a broken piece isn't measured, and only the keys that still do something are listed" {
   var game = Game.new((80, 20))
-  game.app.bench = hands.warned_of(each(Cause.torched_thin, :aired_cold))
-  while game.app.bench.loss is none { game.app.tick() }
+  game.lose_piece(each(Cause.torched_thin, :aired_cold))
   rows =
     game.screen().lines().last_items(6).map(row => "{row.trim()}").filter(row => not row.is_empty())
   expect rows == [
@@ -296,18 +229,6 @@ test "a sold piece no longer cools or cracks" {
   _ = game.press("\r")
   sold = copy game.app.bench
   expect game.hold(" ", 5).contains("Paid") and game.app.bench == sold
-}
-
-// Lets time pass until the screen shows this text, and returns how long that took.
-fn Game.wait_for(edit self, text: Str) -> Duration {
-  var waited = 0s
-  while not @screen().contains(text) {
-    expect waited < 30s
-    @session.advance(tick)
-    waited += tick
-  }
-
-  waited
 }
 
 fn torching_a_bulb() -> Game {
@@ -363,8 +284,7 @@ test "the purse adds up what's sold, and a scrapped or broken piece leaves it al
   expect game.press("\rr").contains("Long-necked flask") and game.app.bench == App {}.bench
   game.make(:flask)
   expect game.press(backspace + "\r").contains("Purse 36")
-  game.app.bench = hands.warned_of(:left_to_cool)
-  while game.app.bench.loss is none { game.app.tick() }
+  game.lose_piece(:left_to_cool)
   expect game.press("\r" + backspace).contains("Purse 36")
   game.make(:flask)
   expect game.press("\r").contains("Purse 72") and game.app.shelf.pieces.size == 2
@@ -488,11 +408,7 @@ test "q quits at once before the first move, after a verdict, and once a piece i
   var game = Game.new((80, 20))
   game.can_save = true
   _ = game.press(each("", right, " \r"))
-  if each(false, true) {
-    game.app.bench = hands.warned_of(:spun_thin)
-    while game.app.bench.loss is none { game.app.tick() }
-  }
-
+  if each(false, true) { game.lose_piece(:spun_thin) }
   _ = game.press("q")
   expect game.session.has_quit()
 }
@@ -618,11 +534,7 @@ test "a fresh lump begins unhurried, however it comes" {
 test "h does nothing at a verdict, on the shelf or once the piece is broken" {
   var game = Game.new((80, 20))
   is_broken = each(false, true)
-  if is_broken {
-    game.app.bench = hands.warned_of(:spun_thin)
-    while game.app.bench.loss is none { game.app.tick() }
-  }
-
+  if is_broken { game.lose_piece(:spun_thin) }
   game.app.is_hurrying = each(false, true)
   screen = game.press(if is_broken { "" } else { each("F\r", "s") })
   was_hurrying = game.app.is_hurrying
@@ -710,16 +622,12 @@ test "every order's words fit on the smallest screen" {
   expect not game.screen().contains("…") and not game.press("\r").contains("…")
 }
 
-type Choices = List<u8> where it.size <= 30
-
 test "whatever keys are pressed, every piece that's sold is on its way to the file" (
   choices: Choices,
 ) {
   var game = Game.new((80, 20))
   for choice in choices {
-    events = game.session.active_events()
-    game.session.send_event(events[choice % events.size])
-    _ = game.hold("", 1)
+    game.press_any(choice)
     expect game.app.unsaved == game.app.shelf.pieces
   }
 }
@@ -740,30 +648,6 @@ test "however a piece is fumbled, it can be drawn, judged and shelved" (
     game.expect_remarks_shown()
     expect game.press("s").contains("1 of 1")
   }
-}
-
-// A picture as it is on the screen, with two pixels to a cell. `lit` is by row and then column.
-data Sight { camera: scene.Camera, lit: List<List<Bool>> }
-
-// The picture has two rows of text above it. Below it are the verdict, or the gauge and the keys.
-fn Game.sight(edit self) -> Sight {
-  frame = @frame()
-  rows = frame.rows
-    - if @app.sale is some(sale) {
-      4 + sale.remarks.size
-    } else {
-      7 + @app.order.design().method.lines().size
-    }
-
-  lit = copy eyes.lit_pixels(frame)[4..4 + 2 * rows]
-  Sight { camera: scene.Camera.new(frame.columns, rows, @app.bench.tilt), lit }
-}
-
-fn Sight.column_at(self, x: Int) -> Int { picture.whole(@camera.spot(x, 0).x) }
-
-// The rows of pixels that are lit in a column.
-fn Sight.lit_in(self, column: Int) -> List<Int> {
-  List.filled_by(@lit.size, row => row).filter(row => @lit[row][column])
 }
 
 // The glass at `x` has to be this wide, to within half a row on each side. Returns whether it's
@@ -827,10 +711,9 @@ test "a stub whose walls are thicker than it is wide is drawn as a stub" {
 
 // The color of each bar in the gauge of the walls, and the column that it's in.
 fn Game.gauge(edit self) -> List<(Int, tui.Color)> {
-  frame = @frame()
-  row = frame.rows - 5 - @app.order.design().method.lines().size
+  row = @sight().row_below
   var bars = List<(Int, tui.Color)>(), column = 0
-  for run in frame.runs()[row] {
+  for run in @frame().runs()[row] {
     for glyph in run.text.chars {
       if glyph is '▁'..='█' { bars.push((column, run.style.color)) }
       column += 1
@@ -928,16 +811,10 @@ test "a warning's mark hides no bar, however low its spot hangs" {
   game.expect_honest_gauge()
 }
 
-const ctrl_h = "\x08"
-
 test "Ctrl-H starts over, from a stretch or a burst, and starts no hurry" {
   var game = Game.new()
   _ = game.press(down) + game.hold("", 20)
-  if each(false, true) {
-    game.app.bench = hands.warned_of(:spun_thin)
-    while game.app.bench.loss is none { game.app.tick() }
-  }
-
+  if each(false, true) { game.lose_piece(:spun_thin) }
   expect game.press(ctrl_h).contains("Length 57 mm") and not game.app.is_hurrying
   expect game.hold("", 5).contains("The glass will wait") and game.app.bench == App {}.bench
 }
@@ -950,18 +827,11 @@ test "Ctrl-H only goes back from the question about quitting, and does nothing a
   expect not game.app.is_hurrying and not game.session.has_quit()
 }
 
-// Each choice is one of the keys that the screen is listening for.
 test "after any keys, Ctrl-H does just what Backspace does" (choices: Choices, is_broken: Bool) {
   var game = Game.new((80, 20))
-  if is_broken {
-    game.app.bench = hands.warned_of(:spun_thin)
-    while game.app.bench.loss is none { game.app.tick() }
-  }
-
+  if is_broken { game.lose_piece(:spun_thin) }
   for choice in choices {
-    events = game.session.active_events()
-    game.session.send_event(events[choice % events.size])
-    _ = game.hold("", 1)
+    game.press_any(choice)
     var usual = Game.new((80, 20)), other = Game.new((80, 20))
     (usual.app, other.app) = (game.app, game.app)
     expect usual.screen() + usual.press(backspace) == other.screen() + other.press(ctrl_h)
