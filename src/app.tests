@@ -1,4 +1,4 @@
-import ./hands { Cause, Gestures, following_the_method, moves_in, warned_of }
+import ./hands { Cause, Gestures, Hands, Step, following_the_method, steps_in, warned_of }
 import ./ring { ticks_per_second }
 
 fn hurrying(take bench: Bench) -> App { App { bench, is_hurrying: true } }
@@ -76,16 +76,15 @@ test "in a hurry, a late t is passed over for two seconds on the clock, and no l
   expect later.bench.jet == :torch
 }
 
-// Takes the steps, in which a none is a tick, and hurries wherever that can't overshoot a move.
-// Returns the number of beats.
-fn App.hurry_through(edit self, steps: [Move?]) -> Size {
+// Takes the steps, and hurries wherever that can't overshoot a move. Returns the number of beats.
+fn App.hurry_through(edit self, steps: [Step]) -> Size {
   var at = 0, beats = 0
   while at < steps.size {
-    if steps[at] is some(move) {
+    if steps[at] is :make(move) {
       @apply(move)
       at += 1
     } else {
-      @is_hurrying = steps[at..].first_items(4).count(step => step is none) == 4
+      @is_hurrying = steps[at..].first_items(4).count(step => step is :tick) == 4
       at += @pace(1)[0]
       beats += 1
     }
@@ -98,7 +97,7 @@ test "each order's method makes the same piece for the same pay in a hurry, and 
   order = each(Order.all)
   method = following_the_method(order)
   var patient = App { order, bench: method.bench }, hasty = App { order }
-  expect hasty.hurry_through(method.steps) < method.steps.count(step => step is none)
+  expect hasty.hurry_through(method.steps) < method.steps.count(step => step is :tick)
   patient.crack_off("a")
   hasty.crack_off("a")
   expect hasty.bench == patient.bench and hasty.sale == patient.sale
@@ -109,18 +108,9 @@ test "the same moves at the same ticks give the same bench, hurried or not" (
   cause: Cause?,
   gestures: Gestures,
 ) {
-  var bench = if cause is some(first) { warned_of(first) } else { Bench.new() }
-  var app = App { bench }, steps = List<Move?>()
-  for step in moves_in(gestures) {
-    if step is some(move) {
-      bench.apply(move)
-      steps.push(move)
-    }
-
-    bench.tick()
-    steps.push(none)
-  }
-
-  _ = app.hurry_through(steps)
-  expect app.bench == bench
+  bench = if cause is some(first) { warned_of(first) } else { Bench.new() }
+  var app = App { bench }, patient = Hands { bench }
+  patient.play(steps_in(gestures))
+  _ = app.hurry_through(steps_in(gestures))
+  expect app.bench == patient.bench
 }

@@ -75,7 +75,7 @@ fn Bench.width_at(self, at: Int) -> Int {
 }
 
 test "the torch softens one spot of a rigid tube, and a puff swells just that" {
-  var hands = Hands { bench: Bench.new() }
+  var hands = Hands {}
   hands.stretch_to(140)
   hands.wait(10)
   hands.place_tool(72)

@@ -6,20 +6,35 @@ import ./orders { Order }
 import ./outline { mm }
 import ./ring { ticks_per_second }
 
-// `steps` has each move that was made, and a none for each tick.
-pub type Hands { pub bench: Bench, pub steps: List<Move?> = [] }
+pub type Step = make(Move) | tick
 
-fn Hands.step(edit self, step: Move?) {
-  if step is some(move) { @bench.apply(move) } else { @bench.tick() }
-  @steps.push(step)
+// `steps` has all that has been done so far.
+pub data Hands { bench: Bench = Bench.new(), steps: List<Step> = [] }
+
+pub fn Hands.play(edit self, steps: [Step]) {
+  for step in steps {
+    match step {
+      :make(move) => @bench.apply(move)
+      :tick => @bench.tick()
+    }
+  }
+
+  @steps.extend(steps)
+}
+
+pub fn Hands.make(edit self, move: Move) { @play([:make(move)]) }
+
+// This many ticks, with the move before each if there is one.
+pub fn holding(move: Move?, ticks: Size) -> List<Step> {
+  once: List<Step> = if move is some(held) { [:make(held), :tick] } else { [:tick] }
+  List.filled(ticks, once).join([])
 }
 
 // Makes a move on every tick, until `is_done` or for this many seconds.
 pub fn Hands.hold(edit self, move: Move?, seconds: Int, is_done: fn(Bench) -> Bool) {
   for _ in 0..seconds * ticks_per_second {
     if is_done(@bench) { return }
-    if move is not none { @step(move) }
-    @step(none)
+    @play(holding(move, 1))
   }
 }
 
@@ -32,14 +47,14 @@ pub fn Hands.place_tool(edit self, at: Int) {
 
 // Turns the furnace, the torch or the air on for this long, and then off again.
 pub fn Hands.heat(edit self, move: Move, seconds: Int) {
-  @step(move)
+  @make(move)
   @wait(seconds)
-  @step(move)
+  @make(move)
 }
 
 pub fn Hands.stretch_to(edit self, length: Int) {
   @hold(:tilt_down, 9, now => now.glass.length() >= length * mm)
-  if @bench.tilt is :down { @step(:tilt_up) }
+  if @bench.tilt is :down { @make(:tilt_up) }
 }
 
 fn Hands.widen_to(edit self, move: Move, width: Int) {
@@ -54,7 +69,7 @@ pub fn made_by_the_method(order: Order) -> Bench { following_the_method(order).b
 
 // Follows the method that the order shows.
 pub fn following_the_method(order: Order) -> Hands {
-  var hands = Hands { bench: Bench.new() }
+  var hands = Hands {}
   match order {
     :flask => {
       hands.stretch_to(140)
@@ -163,7 +178,7 @@ fn Hands.hold_until_warned(edit self, move: Move?, hazard: Hazard) {
 
 // Returns a bench on the first tick of a warning that has this cause and no other.
 pub fn warned_of(cause: Cause) -> Bench {
-  var hands = Hands { bench: Bench.new() }
+  var hands = Hands {}
   hands.heat(:heat_whole, 5)
   match cause.hazard {
     :burst => {
@@ -197,7 +212,7 @@ pub fn warned_of(cause: Cause) -> Bench {
     :blown_thin | :left_to_cool | :pinched_cold | :blown_long => []
   }
 
-  for move in settings { hands.bench.apply(move) }
+  for move in settings { hands.make(move) }
   hands.hold_until_warned(cause.held, cause.hazard)
   hands.bench
 }
@@ -206,9 +221,9 @@ pub fn warned_of(cause: Cause) -> Bench {
 // which was kept hot and is now being stretched.
 pub fn also_cold(cause: Cause) -> Bench {
   var hands = Hands { bench: warned_of(cause) }
-  hands.bench.apply(:tilt_up)
+  hands.make(:tilt_up)
   hands.place_tool(hands.bench.glass.length() / mm * 2 / 3)
-  hands.bench.apply(:heat_to_tool)
+  hands.make(:heat_to_tool)
   hands.hold_until_warned(none, :chill)
   hands.hold_until_warned(:tilt_down, cause.hazard)
   hands.bench
@@ -220,7 +235,7 @@ pub fn cold_and_melting(degrees: Int) -> Bench {
   var hands = Hands { bench: made_by_the_method(:flask) }
   hands.place_tool(120)
   hands.hold(none, 200, now => now.glass.rings.any(each => each.heat < degrees * ring.degree))
-  hands.bench.apply(:torch)
+  hands.make(:torch)
   hands.hold_until_warned(none, :chill)
   hands.hold_until_warned(none, :melt)
   hands.bench
@@ -228,7 +243,7 @@ pub fn cold_and_melting(degrees: Int) -> Bench {
 
 // Returns a piece that's in no danger, but will soon sag if it isn't turned.
 pub fn stretched_and_hot() -> Bench {
-  var hands = Hands { bench: Bench.new() }
+  var hands = Hands {}
   hands.heat(:heat_whole, 5)
   hands.stretch_to(150)
   hands.heat(:heat_whole, 4)
@@ -237,7 +252,7 @@ pub fn stretched_and_hot() -> Bench {
 
 // Returns a lump that has been reheated and tilted up until it's this short, or as near as it gets.
 pub fn shortened_to(length: Int) -> Bench {
-  var hands = Hands { bench: Bench.new() }
+  var hands = Hands {}
   for _ in 0..20 {
     if hands.bench.glass.length() <= length * mm { break }
     hands.heat(:heat_whole, 5)
@@ -288,15 +303,17 @@ pub fn is_ruled_out(move: Move, warning: Str, bench: Bench) -> Bool {
 pub data Gesture { move: Move?, quarter_seconds: Int where 0 <= it <= 16 }
 pub type Gestures = List<Gesture> where it.size <= 20
 
-// What the gestures come to, a tick at a time. A move that's a setting is made once, and the rest
-// are held.
-pub fn moves_in(gestures: Gestures) -> List<Move?> {
-  gestures.flat_map(
-    gesture => List.filled_by(gesture.quarter_seconds * ticks_per_second / 4, tick => {
-      is_held = gesture.move is some(:puff | :pinch | :tool_left | :tool_right)
-      if tick == 0 or is_held { gesture.move } else { none }
-    })
-  )
+// A move that's a setting is made once, and the rest are held.
+pub fn steps_in(gestures: [Gesture]) -> List<Step> {
+  var steps = List<Step>()
+  for gesture in gestures {
+    is_held = gesture.move is some(:puff | :pinch | :tool_left | :tool_right)
+    for tick in 0..gesture.quarter_seconds * ticks_per_second / 4 {
+      steps.extend(holding(if tick == 0 or is_held { gesture.move } else { none }, 1))
+    }
+  }
+
+  steps
 }
 
 // Works a well-heated lump with no plan, or else a piece that was made for an order.
@@ -306,11 +323,7 @@ pub fn fumbled(gestures: Gestures, made: Order? = none) -> Bench {
   }
 
   if made is none { hands.heat(:heat_whole, 4) }
-  for step in moves_in(gestures) {
-    if step is some(move) { hands.bench.apply(move) }
-    hands.bench.tick()
-  }
-
+  hands.play(steps_in(gestures))
   hands.bench
 }
 
@@ -319,16 +332,13 @@ pub type Start = made(Order) | shortened(Length) | endangered(Cause)
 
 // Works on with no plan, from a shape that random moves would seldom reach.
 pub fn worked_from(start: Start, gestures: Gestures) -> Bench {
-  var bench = match start {
+  bench = match start {
     :made(order) => made_by_the_method(order)
     :shortened(length) => shortened_to(length)
     :endangered(cause) => warned_of(cause)
   }
 
-  for step in moves_in(gestures) {
-    if step is some(move) { bench.apply(move) }
-    bench.tick()
-  }
-
-  bench
+  var hands = Hands { bench }
+  hands.play(steps_in(gestures))
+  hands.bench
 }

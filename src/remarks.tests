@@ -1,4 +1,4 @@
-import ./hands { Gestures, Hands, fumbled, made_by_the_method }
+import ./hands { Gestures, Hands, fumbled, holding, made_by_the_method }
 import ./orders { Order }
 import ./ring { Forces, Spin, Tilt }
 
@@ -45,11 +45,7 @@ test "torching a narrow neck and puffing, as its remark says to, earns more" {
   hands.wait(5)
   hands.place_tool(32)
   hands.heat(:torch, 2)
-  for _ in 0..ring.ticks_per_second / 2 {
-    hands.bench.apply(:puff)
-    hands.bench.tick()
-  }
-
+  hands.play(holding(:puff, ring.ticks_per_second / 2))
   expect verdict.judge(hands.bench.glass, Order.flask.design()).pay > first
 }
 

@@ -1,5 +1,5 @@
 import ./bench { Bench, Move }
-import ./hands { Gestures, following_the_method, fumbled, made_by_the_method }
+import ./hands { Gestures, Hands, following_the_method, fumbled, made_by_the_method }
 import ./orders { Order }
 import ./ring { Forces }
 
@@ -17,16 +17,14 @@ test "the method that each order shows earns most of its price" {
 // Makes an order's moves at the same times, but for those that are left out. Returns the pay, and
 // whether there was ever a warning.
 fn replayed(order: Order, left_out: [Move]) -> (Int, Bool) {
-  var bench = Bench.new(), was_warned = false
+  var hands = Hands {}, was_warned = false
   for step in following_the_method(order).steps {
-    match step {
-      some(move) => if not left_out.has(move) { bench.apply(move) }
-      none => bench.tick()
-    }
-
-    if not bench.warnings().is_empty() { was_warned = true }
+    if step is :make(move) and left_out.has(move) { continue }
+    hands.play([step])
+    if not hands.bench.warnings().is_empty() { was_warned = true }
   }
 
+  bench = hands.bench
   (if bench.loss is none { judge(bench.glass, order.design()).pay } else { 0 }, was_warned)
 }
 

@@ -798,12 +798,12 @@ test "each bar shows the worst wall in its column, so an all green gauge earns f
 test "a warning's mark hides no bar, however low its spot hangs" {
   var player = hands.Hands { bench: hands.made_by_the_method(:flask) }
   player.place_tool(128)
-  player.bench.apply(:heat_whole)
+  player.make(:heat_whole)
   player.wait(6)
   droop = each(48, 54, 60, 66) * mm
   player.hold(:spin_slower, 9, now => now.glass.outline().lowest() >= droop)
   player.hold(:spin_faster, 1, now => now.spin is :steady)
-  player.bench.apply(:torch)
+  player.make(:torch)
   player.hold(none, 2, now => now.warnings().has(:melt))
   var game = Game.new((80, 20))
   game.app.bench = player.bench

@@ -1,7 +1,7 @@
 // The player in these tests knows only the words of a warning, and which key makes which move.
 import ./hands {
-  Cause, Gesture, Gestures, also_cold, cold_and_melting, is_ruled_out, keys_named, moves_in,
-  warned_of,
+  Cause, Gesture, Gestures, Step, also_cold, cold_and_melting, holding, is_ruled_out, keys_named,
+  steps_in, warned_of,
 }
 import ./ring { ticks_per_second }
 
@@ -17,25 +17,31 @@ fn press_keys_in(edit bench: Bench, words: Str) {
   }
 }
 
-// Makes these moves, one to a tick, but reads each warning once, when it has been up for `reaction`
-// ticks. The player then presses the keys that it names, and no others until the warnings have
-// gone.
-fn play_with_care(edit bench: Bench, plan: [Move?], reaction: Reaction) {
-  var is_waiting = false
-  for step in plan {
-    due = bench.warnings().filter(hazard => bench.strain(hazard).warned_ticks == reaction)
-    for words in due.map(hazard => warning(bench, hazard)) {
-      is_waiting = true
-      press_keys_in(edit bench, words)
-    }
+// Reads each warning that has now been up for `reaction` ticks, and presses the keys that it names.
+// Returns whether there was one.
+fn heed_due_warnings(edit bench: Bench, reaction: Reaction) -> Bool {
+  due = bench.warnings().filter(hazard => bench.strain(hazard).warned_ticks == reaction)
+  for words in due.map(hazard => warning(bench, hazard)) { press_keys_in(edit bench, words) }
+  not due.is_empty()
+}
 
-    if bench.warnings().is_empty() { is_waiting = false }
-    if not is_waiting and step is some(move) { bench.apply(move) }
-    bench.tick()
+// Follows the plan, but heeds each warning once, and then makes no other move until the warnings
+// have gone.
+fn play_with_care(edit bench: Bench, plan: [Step], reaction: Reaction) {
+  var is_waiting = heed_due_warnings(edit bench, reaction)
+  for step in plan {
+    match step {
+      :make(move) => if not is_waiting { bench.apply(move) }
+      :tick => {
+        bench.tick()
+        if heed_due_warnings(edit bench, reaction) { is_waiting = true }
+        if bench.warnings().is_empty() { is_waiting = false }
+      }
+    }
   }
 }
 
-fn rest(seconds: Int) -> List<Move?> { List.filled(seconds * ticks_per_second, none) }
+fn rest(seconds: Int) -> List<Step> { holding(none, seconds * ticks_per_second) }
 
 test "doing what a warning says saves the piece, however the controls were set" {
   cause = each(Cause.all)
@@ -56,7 +62,8 @@ test "doing what a warning says saves the piece, however the controls were set" 
     for stance in stances {
       for held in [none, some(Move.puff), some(Move.pinch)] {
         var bench = copy start
-        plan = spin + [stance] + List.filled(slowest_reaction, held) + afterward
+        settings = (spin + [stance]).flat_map(move => holding(move, 1))
+        plan = settings + holding(held, slowest_reaction) + afterward
         play_with_care(edit bench, plan, slowest_reaction)
         expect bench.loss is none and not bench.warnings().has(cause.hazard)
       }
@@ -70,7 +77,7 @@ test "a player who heeds every warning never loses a piece" (
   reaction: Reaction,
 ) {
   var bench = if cause is some(first) { warned_of(first) } else { Bench.new() }
-  play_with_care(edit bench, moves_in(gestures) + rest(20), reaction)
+  play_with_care(edit bench, steps_in(gestures) + rest(20), reaction)
   expect bench.loss is none
 }
 
@@ -98,10 +105,12 @@ fn work_on(take start: Bench, hazard: Hazard, gestures: [Gesture]) -> Bench {
   for gesture in gestures {
     is_allowed =
       gesture.move is some(move) and not is_ruled_out(move, warning(bench, hazard), bench)
-    for step in moves_in([gesture]) {
+    for step in steps_in([gesture]) {
       if not bench.warnings().has(hazard) { return bench }
-      if is_allowed and step is some(made) { bench.apply(made) }
-      bench.tick()
+      match step {
+        :make(made) => if is_allowed { bench.apply(made) }
+        :tick => bench.tick()
+      }
     }
   }
 
@@ -227,11 +236,7 @@ test "doing what a warning says saves the piece, with either jet playing anywher
     for jet in [Move.torch, :air] {
       var bench = copy start
       bench.apply(jet)
-      play_with_care(
-        edit bench,
-        List.filled(slowest_reaction, cause.held) + rest(15),
-        slowest_reaction,
-      )
+      play_with_care(edit bench, holding(cause.held, slowest_reaction) + rest(15), slowest_reaction)
       expect bench.loss is none
     }
 
