@@ -80,7 +80,7 @@ test "the torch softens one spot of a rigid tube, and a puff swells just that" {
   hands.wait(10)
   hands.place_tool(72)
   expect hands.bench.degrees_at(72) < 700
-  hands.heat(:torch, 3)
+  hands.turn_on_for(:torch, 3)
   torched = copy hands.bench
   expect torched.degrees_at(72) >= 1000
   expect torched.degrees_at(32) < 700 and torched.degrees_at(112) < 700
@@ -171,7 +171,7 @@ test "heating it all, as the warning of cold says to, works from partway in too"
 test "however a piece has been worked, a puff swells its hot, thin walls first" (
   gestures: Gestures,
 ) {
-  var still = fumbled(gestures)
+  var still = fumbled(:hot_lump, gestures)
   (still.depth, still.puff_ticks) = (:out, 0)
   var blown = copy still
   piece = copy still.glass

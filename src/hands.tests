@@ -46,7 +46,7 @@ pub fn Hands.place_tool(edit self, at: Int) {
 }
 
 // Turns the furnace, the torch or the air on for this long, and then off again.
-pub fn Hands.heat(edit self, move: Move, seconds: Int) {
+pub fn Hands.turn_on_for(edit self, move: Move, seconds: Int) {
   @make(move)
   @wait(seconds)
   @make(move)
@@ -74,21 +74,21 @@ pub fn following_the_method(order: Order) -> Hands {
     :flask => {
       hands.stretch_to(140)
       hands.place_tool(96)
-      hands.heat(:heat_to_tool, 6)
+      hands.turn_on_for(:heat_to_tool, 6)
       hands.widen_to(:puff, 68)
     }
     :float => for _ in 0..2 {
-      hands.heat(:heat_whole, 3)
+      hands.turn_on_for(:heat_whole, 3)
       hands.widen_to(:puff, 80)
     }
     :vase => {
       hands.stretch_to(85)
-      hands.heat(:heat_whole, 3)
+      hands.turn_on_for(:heat_whole, 3)
       hands.widen_to(:puff, 69)
     }
     :vial => {
       for _ in 0..2 {
-        hands.heat(:heat_whole, 3)
+        hands.turn_on_for(:heat_whole, 3)
         hands.stretch_to(175)
       }
 
@@ -96,60 +96,60 @@ pub fn following_the_method(order: Order) -> Hands {
     }
     :gourd => {
       hands.stretch_to(90)
-      hands.heat(:heat_whole, 3)
+      hands.turn_on_for(:heat_whole, 3)
       hands.widen_to(:puff, 60)
       hands.place_tool(68)
-      hands.heat(:heat_whole, 3)
+      hands.turn_on_for(:heat_whole, 3)
       hands.hold(:pinch, 2, _ => false)
     }
     :decanter => {
       hands.stretch_to(120)
       hands.place_tool(76)
-      hands.heat(:heat_to_tool, 5)
+      hands.turn_on_for(:heat_to_tool, 5)
       hands.widen_to(:puff, 66)
-      hands.heat(:heat_to_tool, 4)
+      hands.turn_on_for(:heat_to_tool, 4)
       hands.widen_to(:spin_faster, 86)
     }
     :retort => {
       hands.stretch_to(130)
       hands.place_tool(84)
-      hands.heat(:heat_to_tool, 5)
+      hands.turn_on_for(:heat_to_tool, 5)
       hands.widen_to(:puff, 52)
-      hands.heat(:heat_whole, 2)
+      hands.turn_on_for(:heat_whole, 2)
       hands.hold(:spin_slower, 9, now => now.glass.outline().lowest() >= 28 * mm)
     }
     :pipette => {
       hands.place_tool(40)
       hands.hold(:pinch, 3, _ => false)
-      hands.heat(:heat_whole, 4)
+      hands.turn_on_for(:heat_whole, 4)
       hands.stretch_to(150)
       hands.place_tool(76)
-      hands.heat(:torch, 5)
+      hands.turn_on_for(:torch, 5)
       hands.puff_to_length(174)
     }
     :beads => {
       hands.stretch_to(115)
-      hands.heat(:heat_whole, 3)
+      hands.turn_on_for(:heat_whole, 3)
       hands.puff_to_length(140)
       hands.place_tool(32)
-      hands.heat(:torch, 4)
+      hands.turn_on_for(:torch, 4)
       hands.puff_to_length(156)
       for waist in [108, 60] {
         hands.place_tool(waist)
-        hands.heat(:torch, 2)
+        hands.turn_on_for(:torch, 2)
         hands.hold(:pinch, 2, _ => false)
       }
     }
     :dumbbell => {
       hands.stretch_to(110)
       hands.place_tool(56)
-      hands.heat(:heat_whole, 5)
+      hands.turn_on_for(:heat_whole, 5)
       hands.hold(:pinch, 4, _ => false)
-      hands.heat(:heat_whole, 3)
-      hands.heat(:air, 2)
+      hands.turn_on_for(:heat_whole, 3)
+      hands.turn_on_for(:air, 2)
       hands.puff_to_length(128)
       hands.place_tool(28)
-      hands.heat(:torch, 3)
+      hands.turn_on_for(:torch, 3)
       hands.puff_to_length(148)
     }
   }
@@ -179,11 +179,11 @@ fn Hands.hold_until_warned(edit self, move: Move?, hazard: Hazard) {
 // Returns a bench on the first tick of a warning that has this cause and no other.
 pub fn warned_of(cause: Cause) -> Bench {
   var hands = Hands {}
-  hands.heat(:heat_whole, 5)
+  hands.turn_on_for(:heat_whole, 5)
   match cause.hazard {
     :burst => {
       hands.hold(:puff, 5, _ => false)
-      hands.heat(:heat_whole, 4)
+      hands.turn_on_for(:heat_whole, 4)
       hands.hold_until_warned(:puff, :burst)
       hands.hold(:puff, 1, _ => false)
     }
@@ -191,7 +191,7 @@ pub fn warned_of(cause: Cause) -> Bench {
     :slump => hands.stretch_to(150)
     :tear => {
       hands.stretch_to(190)
-      hands.heat(:heat_whole, 4)
+      hands.turn_on_for(:heat_whole, 4)
       hands.stretch_to(222)
     }
     :melt => {
@@ -201,7 +201,7 @@ pub fn warned_of(cause: Cause) -> Bench {
   }
 
   // This also gives any warning so far the time to pass.
-  if cause.hazard is :burst | :slump | :tear { hands.heat(:heat_whole, 4) }
+  if cause.hazard is :burst | :slump | :tear { hands.turn_on_for(:heat_whole, 4) }
   settings: List<Move> = match cause {
     :stretched_thin | :stretched_long => [:tilt_down]
     :spun_thin => [:spin_faster]
@@ -244,9 +244,9 @@ pub fn cold_and_melting(degrees: Int) -> Bench {
 // Returns a piece that's in no danger, but will soon sag if it isn't turned.
 pub fn stretched_and_hot() -> Bench {
   var hands = Hands {}
-  hands.heat(:heat_whole, 5)
+  hands.turn_on_for(:heat_whole, 5)
   hands.stretch_to(150)
-  hands.heat(:heat_whole, 4)
+  hands.turn_on_for(:heat_whole, 4)
   hands.bench
 }
 
@@ -255,11 +255,11 @@ pub fn shortened_to(length: Int) -> Bench {
   var hands = Hands {}
   for _ in 0..20 {
     if hands.bench.glass.length() <= length * mm { break }
-    hands.heat(:heat_whole, 5)
+    hands.turn_on_for(:heat_whole, 5)
     hands.hold(:tilt_up, 5, now => now.glass.length() <= length * mm)
   }
 
-  hands.heat(:heat_whole, 5)
+  hands.turn_on_for(:heat_whole, 5)
   hands.bench
 }
 
@@ -316,29 +316,21 @@ pub fn steps_in(gestures: [Gesture]) -> List<Step> {
   steps
 }
 
-// Works a well-heated lump with no plan, or else a piece that was made for an order.
-pub fn fumbled(gestures: Gestures, made: Order? = none) -> Bench {
-  var hands = Hands {
-    bench: if made is some(order) { made_by_the_method(order) } else { Bench.new() },
-  }
-
-  if made is none { hands.heat(:heat_whole, 4) }
-  hands.play(steps_in(gestures))
-  hands.bench
-}
-
 type Length = Int where 6 <= it <= 57
-pub type Start = made(Order) | shortened(Length) | endangered(Cause)
 
-// Works on with no plan, from a shape that random moves would seldom reach.
-pub fn worked_from(start: Start, gestures: Gestures) -> Bench {
-  bench = match start {
-    :made(order) => made_by_the_method(order)
-    :shortened(length) => shortened_to(length)
-    :endangered(cause) => warned_of(cause)
+// All but the lump are shapes that random moves would seldom reach.
+pub type Start = hot_lump | made(Order) | shortened(Length) | endangered(Cause)
+
+// Works on from a start, with no plan.
+pub fn fumbled(start: Start, gestures: Gestures) -> Bench {
+  var hands = Hands {}
+  match start {
+    :hot_lump => hands.turn_on_for(:heat_whole, 4)
+    :made(order) => hands.bench = made_by_the_method(order)
+    :shortened(length) => hands.bench = shortened_to(length)
+    :endangered(cause) => hands.bench = warned_of(cause)
   }
 
-  var hands = Hands { bench }
   hands.play(steps_in(gestures))
   hands.bench
 }

@@ -58,7 +58,7 @@ test "a piece that's past a limit is safe until it's worked, and again once it h
 }
 
 test "a pinch threatens just the rigid ring that's under the tool" (gestures: Gestures) {
-  piece = fumbled(gestures).glass
+  piece = fumbled(:hot_lump, gestures).glass
   for index, each in piece.rings {
     threat = Hazard.crush.threat(piece, Forces { pinch_at: piece.middle(index) })
     expect threat == if each.heat <= 700 * degree { some(index) } else { none }

@@ -1,4 +1,4 @@
-import ./hands { Gestures, Hands, fumbled, holding, made_by_the_method }
+import ./hands { Gestures, Hands, Start, fumbled, holding, made_by_the_method }
 import ./orders { Order }
 import ./ring { Forces, Spin, Tilt }
 
@@ -44,7 +44,7 @@ test "torching a narrow neck and puffing, as its remark says to, earns more" {
   first = verdict.judge(hands.bench.glass, Order.flask.design()).pay
   hands.wait(5)
   hands.place_tool(32)
-  hands.heat(:torch, 2)
+  hands.turn_on_for(:torch, 2)
   hands.play(holding(:puff, ring.ticks_per_second / 2))
   expect verdict.judge(hands.bench.glass, Order.flask.design()).pay > first
 }
@@ -180,13 +180,13 @@ test "the remarks are fair to a lump that had one steady handling" (
 }
 
 test "the remarks are fair to a piece that was worked in many steps" (
+  start: Start,
   gestures: Gestures,
-  made: Order?,
   wanted: Order,
 ) {
-  piece = fumbled(gestures, made).glass
+  piece = fumbled(start, gestures).glass
   expect_fair_remarks(piece, wanted.design())
-  if made is some(order) { expect_fair_remarks(piece, order.design()) }
+  if start is :made(order) { expect_fair_remarks(piece, order.design()) }
 }
 
 test "the remarks are fair to each order's piece, pinched or not, whoever is offered it" {

@@ -245,6 +245,6 @@ test "any piece is drawn out to its outline and no further, in any window" (
   order: Order,
   room: Room,
 ) {
-  bench = hands.worked_from(start, gestures)
+  bench = hands.fumbled(start, gestures)
   expect_drawn_as_judged(bench.glass, order, bench.tilt, room.columns, room.rows)
 }

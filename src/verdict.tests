@@ -1,5 +1,5 @@
 import ./bench { Bench, Move }
-import ./hands { Gestures, Hands, following_the_method, fumbled, made_by_the_method }
+import ./hands { Gestures, Hands, Start, following_the_method, fumbled, made_by_the_method }
 import ./orders { Order }
 import ./ring { Forces }
 
@@ -116,7 +116,7 @@ test "of two pieces, the one that plainly looks closer gets marks at least as go
   made: Order,
   wanted: Order,
 ) {
-  (one, other) = (fumbled(gestures).glass, made_by_the_method(made).glass)
+  (one, other) = (fumbled(:hot_lump, gestures).glass, made_by_the_method(made).glass)
   design = wanted.design()
   (first, second) = (squares_missed(one, design), squares_missed(other, design))
 
@@ -158,11 +158,12 @@ fn expect_plain_marks(piece: Glass, design: Design) {
 }
 
 test "every slice and every ring counts toward the marks" (
+  start: Start,
   gestures: Gestures,
-  made: Order?,
   wanted: Order,
 ) {
-  expect_plain_marks(fumbled(gestures, made).glass, (made else wanted).design())
+  order = if start is :made(made) { made } else { wanted }
+  expect_plain_marks(fumbled(start, gestures).glass, order.design())
 }
 
 test "the marks count the far end of a piece that's much too long, and walls that are all flawed" {

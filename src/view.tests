@@ -633,12 +633,12 @@ test "whatever keys are pressed, every piece that's sold is on its way to the fi
 }
 
 test "however a piece is fumbled, it can be drawn, judged and shelved" (
+  start: hands.Start,
   gestures: hands.Gestures,
-  made: Order?,
   order: Order,
 ) {
   var game = Game.new((80, 20))
-  (game.app.order, game.app.bench) = (order, hands.fumbled(gestures, made))
+  (game.app.order, game.app.bench) = (order, hands.fumbled(start, gestures))
   screen = game.screen()
   if game.app.bench.loss is some(cause) {
     expect screen.contains(cause.obituary)
@@ -791,7 +791,7 @@ test "each bar shows the worst wall in its column, so an all green gauge earns f
   window: Window,
 ) {
   var game = Game.new((window.columns, window.rows))
-  (game.app.order, game.app.bench) = (order, hands.worked_from(start, gestures))
+  (game.app.order, game.app.bench) = (order, hands.fumbled(start, gestures))
   if game.app.bench.loss is none { game.expect_honest_gauge() }
 }
 
