@@ -1,35 +1,33 @@
-import ./hands { Cause, Gestures, Hands, fumbled, warned_of }
+import ./hands { Cause, Gestures, Hands, fumbled, holding, warned_of }
 import ./ring { ticks_per_second }
 
-fn Bench.wait(edit self, seconds: Int) {
-  for _ in 0..seconds * ticks_per_second { @tick() }
+fn hands_after(moves: [Move]) -> Hands {
+  var hands = Hands {}
+  for move in moves { hands.make(move) }
+  hands
 }
 
-fn after_moves(moves: [Move]) -> Bench {
-  var bench = Bench.new()
-  for move in moves { bench.apply(move) }
-  bench
-}
+fn after_moves(moves: [Move]) -> Bench { hands_after(moves).bench }
 
 test "the glass waits for the first move, though the tool can be placed" {
-  var bench = after_moves([:tool_right])
-  bench.wait(5)
-  expect bench.glass == Glass.gather()
-  bench.apply(:puff)
-  bench.wait(1)
-  expect bench.glass != Glass.gather()
+  var hands = hands_after([:tool_right])
+  hands.wait(5)
+  expect hands.bench.glass == Glass.gather()
+  hands.make(:puff)
+  hands.wait(1)
+  expect hands.bench.glass != Glass.gather()
 }
 
 test "the piece slides into the furnace as far as the tool, or all the way, and out again" {
-  var bench = after_moves([:tilt_down, :tool_right, :heat_to_tool])
-  bench.wait(1)
-  expect bench.forces() == Forces { furnace_mouth: 32 * mm }
-  bench.apply(:heat_to_tool)
-  bench.wait(1)
-  expect bench.forces() == Forces {}
-  bench.apply(:heat_whole)
-  bench.wait(1)
-  expect bench.furnace_mouth < 0
+  var hands = hands_after([:tilt_down, :tool_right, :heat_to_tool])
+  hands.wait(1)
+  expect hands.bench.forces() == Forces { furnace_mouth: 32 * mm }
+  hands.make(:heat_to_tool)
+  hands.wait(1)
+  expect hands.bench.forces() == Forces {}
+  hands.make(:heat_whole)
+  hands.wait(1)
+  expect hands.bench.furnace_mouth < 0
 }
 
 test "working the piece draws it out of the furnace, but turning it doesn't" {
@@ -39,13 +37,13 @@ test "working the piece draws it out of the furnace, but turning it doesn't" {
 
 test "the torch and the air each stay on until they're pressed again, and follow the tool" {
   (move, jet) = each((Move.torch, Jet.torch), (Move.air, Jet.air))
-  var bench = after_moves([move])
-  expect bench.has_begun and Bench.new().jet is none
-  bench.wait(1)
-  bench.apply(:tool_right)
-  expect bench.forces() == Forces { jet_at: (jet, 32 * mm) }
-  bench.apply(move)
-  expect bench.forces() == Forces {}
+  var hands = hands_after([move])
+  expect hands.bench.has_begun and Bench.new().jet is none
+  hands.wait(1)
+  hands.make(:tool_right)
+  expect hands.bench.forces() == Forces { jet_at: (jet, 32 * mm) }
+  hands.make(move)
+  expect hands.bench.forces() == Forces {}
 }
 
 test "turning one jet on turns the other off" {
@@ -91,9 +89,9 @@ test "the torch softens one spot of a rigid tube, and a puff swells just that" {
 }
 
 test "the air sets one spot of a hot lump, and a puff swells the rest" {
-  var hands = Hands { bench: after_moves([:heat_whole]) }
+  var hands = hands_after([:heat_whole])
   hands.wait(3)
-  hands.bench.apply(:air)
+  hands.make(:air)
   hands.wait(5)
   chilled = copy hands.bench
   expect chilled.tool == 28 * mm and chilled.forces().furnace_mouth is none
@@ -110,10 +108,10 @@ test "the air sets one spot of a hot lump, and a puff swells the rest" {
 }
 
 test "a puff is brief, and a fast keyboard doesn't make it stronger" {
-  var once = after_moves([:puff]), repeated = after_moves([:puff, :puff, :puff])
+  var once = hands_after([:puff]), repeated = hands_after([:puff, :puff, :puff])
   once.wait(1)
   repeated.wait(1)
-  expect once == repeated and not once.forces().is_blowing
+  expect once.bench == repeated.bench and not once.bench.forces().is_blowing
 }
 
 test "a puff or a pinch lasts a fifth of a second, unless the piece is slid into the furnace" {
@@ -137,30 +135,26 @@ test "each control stops at its ends" {
   expect after_moves([:tilt_up, :tilt_up, :tilt_down]).tilt is :level
 }
 
-fn Bench.hold(edit self, move: Move?) {
-  if move is some(held) { @apply(held) }
-  @tick()
-}
-
 test "each cause is warned of for two seconds, and then breaks the piece" {
   cause = each(Cause.all)
-  var bench = warned_of(cause), warned = 1
-  expect bench.warnings() == [cause.hazard] and bench.strain(cause.hazard).warned_ticks == 1
+  var hands = Hands { bench: warned_of(cause) }, warned = 1
+  expect hands.bench.warnings() == [cause.hazard]
+  expect hands.bench.strain(cause.hazard).warned_ticks == 1
   for _ in 0..10 * ticks_per_second {
-    bench.hold(cause.held)
-    warned = if bench.warnings().has(cause.hazard) { warned + 1 } else { 0 }
-    if bench.loss is not none { break }
+    hands.play(holding(cause.held, 1))
+    warned = if hands.bench.warnings().has(cause.hazard) { warned + 1 } else { 0 }
+    if hands.bench.loss is not none { break }
   }
 
-  expect bench.loss == cause.hazard and warned >= 2 * ticks_per_second
+  expect hands.bench.loss == cause.hazard and warned >= 2 * ticks_per_second
 }
 
 test "a broken piece stays as it broke" {
-  var bench = after_moves([:puff])
-  bench.wait(200)
-  broken = copy bench
-  bench.hold(each(Move.all))
-  expect bench.loss is not none and bench == broken
+  var hands = hands_after([:puff])
+  hands.wait(200)
+  broken = copy hands.bench
+  hands.play(holding(each(Move.all), 1))
+  expect hands.bench.loss is not none and hands.bench == broken
 }
 
 test "heating it all, as the warning of cold says to, works from partway in too" {
@@ -175,8 +169,9 @@ test "however a piece has been worked, a puff swells its hot, thin walls first" 
   (still.depth, still.puff_ticks) = (:out, 0)
   var blown = copy still
   piece = copy still.glass
-  blown.hold(:puff)
-  still.hold(none)
+  blown.apply(:puff)
+  blown.tick()
+  still.tick()
   gains = List.filled_by(
     glass.ring_count,
     index => blown.glass.rings[index].radius - still.glass.rings[index].radius,

@@ -17,10 +17,15 @@ test "each ring is found at its own middle, and none is past the tip" {
   expect lump.ring_at(lump.length()) is none
 }
 
-fn Glass.after(self, seconds: Int, forces: Forces = Forces {}) -> Glass {
-  var worked = copy self
-  for _ in 0..seconds * ring.ticks_per_second { worked.tick(forces) }
+// Other modules' tests call this, since they can't see a method that's added here.
+pub fn after_ticks(piece: Glass, ticks: Int, forces: Forces) -> Glass {
+  var worked = copy piece
+  for _ in 0..ticks { worked.tick(forces) }
   worked
+}
+
+fn Glass.after(self, seconds: Int, forces: Forces = Forces {}) -> Glass {
+  after_ticks(self, seconds * ring.ticks_per_second, forces)
 }
 
 fn Glass.degrees(self, index: RingIndex) -> Int { @rings[index].heat / degree }

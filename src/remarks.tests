@@ -1,12 +1,7 @@
+import ./glass { after_ticks }
 import ./hands { Gestures, Hands, Start, fumbled, holding, made_by_the_method }
 import ./orders { Order }
 import ./ring { Forces, Spin, Tilt }
-
-fn worked(take piece: Glass, ticks: Int, forces: Forces) -> Glass {
-  var result = piece
-  for _ in 0..ticks { result.tick(forces) }
-  result
-}
 
 fn first_remark(piece: Glass, order: Order) -> Remark { remarks_on(piece, order.design())[0] }
 
@@ -22,7 +17,7 @@ test "a lump is too short, and its walls are too thick" {
 }
 
 test "a dent is pointed to where it was made" {
-  dented = worked(made_by_the_method(:vase).glass, 60, Forces { pinch_at: 90 * mm })
+  dented = after_ticks(made_by_the_method(:vase).glass, 60, Forces { pinch_at: 90 * mm })
   remark = first_remark(dented, :vase)
   expect remark.fault is :narrow and remark.part == "belly" and (remark.x - 90 * mm).abs() <= 4 * mm
   expect remark.words(Order.vase.design()).contains("too narrow at {in_mm(remark.x)} mm")
@@ -51,8 +46,8 @@ test "torching a narrow neck and puffing, as its remark says to, earns more" {
 
 test "each way of missing is told apart" {
   vase = made_by_the_method(:vase).glass
-  expect first_remark(worked(vase, 60, Forces { spin: :stopped }), :vase).fault is :low
-  expect first_remark(worked(made_by_the_method(:retort).glass, 90, Forces {}), :retort).fault
+  expect first_remark(after_ticks(vase, 60, Forces { spin: :stopped }), :vase).fault is :low
+  expect first_remark(after_ticks(made_by_the_method(:retort).glass, 90, Forces {}), :retort).fault
     is :high
   expect first_remark(made_by_the_method(:vial).glass, :gourd).fault is :long
   unpinched = remarks_on(vase, Order.gourd.design())
@@ -61,7 +56,8 @@ test "each way of missing is told apart" {
 
 test "an overblown bulb is the wall that's too thin" {
   forces = Forces { is_blowing: true, furnace_mouth: 100 * mm }
-  remarks = remarks_on(worked(made_by_the_method(:flask).glass, 30, forces), Order.flask.design())
+  remarks =
+    remarks_on(after_ticks(made_by_the_method(:flask).glass, 30, forces), Order.flask.design())
   expect remarks.last() is some(last) and last.fault is :thin and last.part == "bulb"
 }
 
@@ -175,7 +171,8 @@ test "the remarks are fair to a lump that had one steady handling" (
   tilt: Tilt,
   spin: Spin,
 ) {
-  piece = worked(Glass.gather(), ticks, Forces { is_blowing, tilt, spin, furnace_mouth: 30 * mm })
+  piece =
+    after_ticks(Glass.gather(), ticks, Forces { is_blowing, tilt, spin, furnace_mouth: 30 * mm })
   expect_fair_remarks(piece, order.design())
 }
 
@@ -191,8 +188,8 @@ test "the remarks are fair to a piece that was worked in many steps" (
 
 test "the remarks are fair to each order's piece, pinched or not, whoever is offered it" {
   piece = made_by_the_method(each(Order.all)).glass
-  reheated = worked(piece, 60, Forces { furnace_mouth: -20 * mm })
-  pinched = [30, 60, 90].map(at => worked(reheated, 50, Forces { pinch_at: at * mm }))
+  reheated = after_ticks(piece, 60, Forces { furnace_mouth: -20 * mm })
+  pinched = [30, 60, 90].map(at => after_ticks(reheated, 50, Forces { pinch_at: at * mm }))
   for wanted in Order.all {
     expect_fair_remarks(piece, wanted.design())
     for dented in pinched { expect_fair_remarks(dented, wanted.design()) }
