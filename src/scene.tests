@@ -1,7 +1,7 @@
 import extra/tui { Color, Frame }
 import ./bench { Move }
 import ./eyes
-import ./hands { made_by_the_method }
+import ./hands { Hands, made_by_the_method }
 import ./orders { Order }
 
 fn drawn(bench: Bench, columns: Size, rows: Size) -> Frame {
@@ -25,21 +25,15 @@ test "glass that can be worked glows warm, and rigid glass doesn't" (heat: Heat)
 
 // A long piece whose heat runs from a rigid neck to a white-hot tip.
 fn heated_at_one_end() -> Bench {
-  var bench = Bench.new()
-  for (move, seconds) in [(Move.tilt_down, 6), (:tilt_up, 16)] {
-    bench.apply(move)
-    for _ in 0..seconds * ring.ticks_per_second { bench.tick() }
-  }
-
-  for _ in 0..12 { bench.apply(:tool_right) }
-  bench.apply(:heat_to_tool)
-  for _ in 0..5 * ring.ticks_per_second { bench.tick() }
-  bench
-}
-
-fn channels(color: Color) -> List<u8> {
-  :rgb(red, green, blue) = color else panic("it isn't a true color")
-  [red, green, blue]
+  var hands = Hands {}
+  hands.make(:tilt_down)
+  hands.wait(6)
+  hands.make(:tilt_up)
+  hands.wait(16)
+  for _ in 0..12 { hands.make(:tool_right) }
+  hands.make(:heat_to_tool)
+  hands.wait(5)
+  hands.bench
 }
 
 test "each stretch of wall is drawn in the color of its own temperature" {
@@ -57,14 +51,7 @@ test "each stretch of wall is drawn in the color of its own temperature" {
         side * (piece.rings[index].radius - piece.wall(index) * 5 / 8),
       )
       drawn = picture.style_at(whole(spot.x), whole(spot.y / 2.0), gloom, true).background
-
-      // A stroke has round ends, so those of the next 10 mm may blend into this one.
-      last = piece.ring_at(piece.middle(index) + 10 * mm) else panic("it's too near the tip")
-      glowing = piece.rings[index..=last].map(each => channels(glow(each.heat).color()))
-      for channel, level in channels(drawn) {
-        expect glowing.any(each => each[channel] <= level)
-          and glowing.any(each => each[channel] >= level)
-      }
+      expect drawn == glow(piece.rings[index].heat).color()
     }
   }
 }
