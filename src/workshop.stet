@@ -14,7 +14,7 @@ import ./ring { Jet, Spin, Tilt, degree }
 import ./scene { Camera, Strip }
 import ./verdict
 
-const moves: List<(Key, Move)> = [
+pub const moves: List<(Key, Move)> = [
   (:char('f'), :heat_to_tool),
   (:char('F'), :heat_whole),
   (:char('t'), :torch),
@@ -141,7 +141,7 @@ fn banner(edit frame: Frame, row: Int, text: Str, style: Style) {
   frame.put((frame.columns - tui.display_width(text)) / 2 - 1, row, " {text} ", style)
 }
 
-fn warning(bench: Bench, hazard: Hazard) -> Text {
+pub fn warning(bench: Bench, hazard: Hazard) -> Text {
   fixes = bench.remedy(hazard).map(fix => "{fix.words} ").join("")
   "{hazard.alarm} {fixes}{caution(hazard, bench.tilt, bench.spin)}"
 }
