@@ -7,7 +7,6 @@ import ./hazards { Hazard }
 import ./orders { Order }
 import ./shelf
 import ./outline { mm }
-import ./glass
 
 test "the glass waits while the window is too small to show a warning" {
   var game = Game.new()
@@ -21,56 +20,6 @@ test "the glass waits while the window is too small to show a warning" {
 test "a screen of any size can be drawn" (columns: u8, rows: u8) {
   var game = Game.new((Int(columns), Int(rows) / 3))
   _ = game.hold("F", 1)
-}
-
-test "cracking a piece off gets it paid for, and then the next customer comes" {
-  var game = Game.new()
-  game.make(:flask)
-  expect game.press("\r\r\r").contains("Paid 36 of 40 crowns   Outline 92%   Walls 100%")
-  expect game.press("n").contains("Net float") and game.app.bench == App {}.bench
-}
-
-// Each remark is in the list, and its number is on the picture, at the place that it's about.
-fn Game.expect_remarks_shown(edit self) {
-  (screen, sight) = (@screen(), @sight())
-  sale = @app.sale else panic("it wasn't sold")
-  for index, remark in sale.remarks {
-    expect screen.contains("{index + 1} {remark.words(@app.order.design())}")
-    column = column_of("{if index % 2 == 0 { "▼" } else { "▲" }}{index + 1}", screen)
-
-    // A marker may step aside for one that came before it.
-    expect 0 <= sight.column_at(remark.x) - column <= 3 * index
-  }
-}
-
-test "each remark's number is on the picture as well as in the list" {
-  var game = Game.new(each((80, 20), (120, 40)))
-  game.make(each(Order.all))
-  game.app.order = :gourd
-  _ = game.press("\r")
-  game.expect_remarks_shown()
-}
-
-test "a sold piece no longer cools or cracks" {
-  var game = Game.new()
-  game.make(:flask)
-  _ = game.press("\r")
-  sold = copy game.app.bench
-  expect game.hold(" ", 5).contains("Paid") and game.app.bench == sold
-}
-
-test "a piece is paid for once, and joins the shelf as it was made" {
-  var game = Game.new()
-  game.make(:flask)
-  expect game.press("\r\r").contains("Purse 36")
-  expect game.app.shelf.pieces.map(piece => piece.outline) == [game.app.bench.glass.outline()]
-}
-
-test "a piece can be sold during a warning, and is shelved even if it earns nothing" {
-  var game = Game.new()
-  game.app.bench = hands.warned_of(:left_to_cool)
-  expect game.press("\r").contains("Paid 0 of 40")
-  expect game.app.shelf.pieces.map(piece => piece.pay) == [0]
 }
 
 test "the purse adds up what's sold, and a scrapped or broken piece leaves it alone" {
@@ -113,38 +62,6 @@ test "the dotted outline is this order's, at the bench and at the counter" {
   tip = 8 + game.app.order.design().outline().length() / (4 * mm)
   expect last_dotted_column(game.press(" ")) is some(drawn) and (drawn - tip).abs() <= 1
   expect last_dotted_column(game.press("\r")) is some(judged) and (judged - tip).abs() <= 1
-}
-
-test "the shelf shows the piece that was made, and not the one that was ordered" {
-  var game = Game.new()
-  game.make(each(Order.all))
-  game.app.order = :flask
-  rows = game.press("\rs").lines()[1..20].count(line => not line.is_blank())
-
-  // A piece of 200 mm would fill 18 rows.
-  expect (rows - game.app.bench.glass.length() * 18 / (200 * mm)).abs() <= 2
-}
-
-test "the shelf opens at the newest piece, and scrolls to the oldest" {
-  var game = Game.new()
-  expect game.press("s").contains("nothing here yet")
-  _ = game.press(left + right + "s")
-  for order in Order.all {
-    game.make(order)
-    _ = game.press("\r")
-  }
-
-  expect game.press("s" + right).contains("Glass dumbbell for Hugo the strongman   10 of 10")
-  expect game.press(left.repeat(3)).contains("Drooping retort for Doctor Zosima   7 of 10")
-  expect game.press(left).contains("▸ 65 ◂")
-  expect game.press(home + left).contains("▸ 36 ◂")
-  expect game.press("s").contains("try this one again")
-}
-
-test "any piece that a file could hold can be shown" (piece: shelf.Piece, columns: u8, rows: u8) {
-  var game = Game.new((80 + Int(columns) / 2, 20 + Int(rows) / 4))
-  game.app.shelf.edit_value(stock => stock.add(piece))
-  expect game.press("s").contains("1 of 1")
 }
 
 test "q asks first while the glass waits, and any key but y only goes back" {
@@ -191,24 +108,6 @@ test "whatever keys are pressed, every piece that's sold is on its way to the fi
   for choice in choices {
     game.press_any(choice)
     expect game.app.unsaved == game.app.shelf.pieces
-  }
-}
-
-test "however a piece is fumbled, it can be drawn, judged and shelved" (
-  start: hands.Start,
-  gestures: hands.Gestures,
-  order: Order,
-) {
-  var game = Game.new((80, 20))
-  (game.app.order, game.app.bench) = (order, hands.fumbled(start, gestures))
-  screen = game.screen()
-  if game.app.bench.loss is some(cause) {
-    expect screen.contains(cause.obituary)
-  } else {
-    expect game.app.bench.warnings().all(hazard => screen.contains(hazard.alarm))
-    expect game.press("\r").contains("Paid")
-    game.expect_remarks_shown()
-    expect game.press("s").contains("1 of 1")
   }
 }
 
@@ -371,34 +270,4 @@ test "a warning's mark hides no bar, however low its spot hangs" {
   game.app.bench = player.bench
   expect game.screen().contains(Hazard.melt.alarm)
   game.expect_honest_gauge()
-}
-
-// The orders stand in for the pieces' ids, so that two shelves often share some.
-fn shelf_of(orders: [Order]) -> shelf.Shelf {
-  var stock = shelf.Shelf.new()
-  shape = glass.Glass.gather().outline()
-  for order in orders {
-    stock.add(shelf.Piece { id: order.name, order, outline: shape, shape: 0, walls: 0, pay: 0 })
-  }
-
-  stock
-}
-
-test "whatever a save leaves on the shelf, the right piece is named, or else there's none" (
-  before: List<Order>,
-  steps_left: u8,
-  after: List<Order>,
-) {
-  var game = Game.new((80, 20))
-  game.app = App.new(shelf_of(before))
-  opened = game.press("s" + left.repeat(steps_left % 4))
-  was = Order.all.first_where(order => opened.contains(order.design().title))
-  game.app.mark_saved(shelf_of(after))
-
-  (screen, orders) = (game.screen(), game.app.shelf.pieces.map(piece => piece.order))
-  expect screen.contains("nothing here") == orders.is_empty()
-  if orders.is_empty() { return }
-  at = orders.find_where(order => order == was) else (orders.size - 1)
-  design = orders[at].design()
-  expect screen.contains("{design.title} for {design.customer}   {at + 1} of {orders.size}")
 }

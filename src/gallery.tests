@@ -1,0 +1,66 @@
+// The shelf's screen: the pieces, and which of them is selected.
+import ./game { Game, home, left, right }
+import ./glass
+import ./orders { Order }
+
+test "the shelf shows the piece that was made, and not the one that was ordered" {
+  var game = Game.new()
+  game.make(each(Order.all))
+  game.app.order = :flask
+  rows = game.press("\rs").lines()[1..20].count(line => not line.is_blank())
+
+  // A piece of 200 mm would fill 18 rows.
+  expect (rows - game.app.bench.glass.length() * 18 / (200 * mm)).abs() <= 2
+}
+
+test "the shelf opens at the newest piece, and scrolls to the oldest" {
+  var game = Game.new()
+  expect game.press("s").contains("nothing here yet")
+  _ = game.press(left + right + "s")
+  for order in Order.all {
+    game.make(order)
+    _ = game.press("\r")
+  }
+
+  expect game.press("s" + right).contains("Glass dumbbell for Hugo the strongman   10 of 10")
+  expect game.press(left.repeat(3)).contains("Drooping retort for Doctor Zosima   7 of 10")
+  expect game.press(left).contains("▸ 65 ◂")
+  expect game.press(home + left).contains("▸ 36 ◂")
+  expect game.press("s").contains("try this one again")
+}
+
+test "any piece that a file could hold can be shown" (piece: shelf.Piece, columns: u8, rows: u8) {
+  var game = Game.new((80 + Int(columns) / 2, 20 + Int(rows) / 4))
+  game.app.shelf.edit_value(stock => stock.add(piece))
+  expect game.press("s").contains("1 of 1")
+}
+
+// The orders stand in for the pieces' ids, so that two shelves often share some.
+fn shelf_of(orders: [Order]) -> shelf.Shelf {
+  var stock = shelf.Shelf.new()
+  shape = glass.Glass.gather().outline()
+  for order in orders {
+    stock.add(shelf.Piece { id: order.name, order, outline: shape, shape: 0, walls: 0, pay: 0 })
+  }
+
+  stock
+}
+
+test "whatever a save leaves on the shelf, the right piece is named, or else there's none" (
+  before: List<Order>,
+  steps_left: u8,
+  after: List<Order>,
+) {
+  var game = Game.new((80, 20))
+  game.app = App.new(shelf_of(before))
+  opened = game.press("s" + left.repeat(steps_left % 4))
+  was = Order.all.first_where(order => opened.contains(order.design().title))
+  game.app.mark_saved(shelf_of(after))
+
+  (screen, orders) = (game.screen(), game.app.shelf.pieces.map(piece => piece.order))
+  expect screen.contains("nothing here") == orders.is_empty()
+  if orders.is_empty() { return }
+  at = orders.find_where(order => order == was) else (orders.size - 1)
+  design = orders[at].design()
+  expect screen.contains("{design.title} for {design.customer}   {at + 1} of {orders.size}")
+}
