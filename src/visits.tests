@@ -124,13 +124,14 @@ test "a failed save is tried again every five seconds, with any pieces sold sinc
   })
 }
 
-test "a save that failed is tried once more at the end" with scenarios {
+test "a save that failed is tried again at q, or at the end after Ctrl-C" with scenarios {
+  (key, exit_code) = each(("q", 0), (ctrl_c, 130))
   at_the_game(game => {
     set_disk_full(true)
     expect press(game, " \r").contains("Not saved yet")
     set_disk_full(false)
-    _ = press(game, "q")
-    expect game.exit_code() == 0 and orders_in_the_file() == [:flask]
+    _ = press(game, key)
+    expect game.exit_code() == exit_code and orders_in_the_file() == [:flask]
   })
 }
 
