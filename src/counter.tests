@@ -1,5 +1,5 @@
 // The verdict's screen: the pay, and the remarks on the picture.
-import ./game { Game, column_of }
+import ./game { Game, backspace, column_of, escape }
 import ./hands
 import ./orders { Order }
 
@@ -8,6 +8,25 @@ test "cracking a piece off gets it paid for, and then the next customer comes" {
   game.make(:flask)
   expect game.press("\r\r\r").contains("Paid 36 of 40 crowns   Outline 92%   Walls 100%")
   expect game.press("n").contains("Net float") and game.app.bench == App {}.bench
+}
+
+test "the customer's words follow the share of the price that's paid" {
+  (made, paid, words) = each(
+    (none, "Paid 0 of 40", "“That is not what I ordered. Keep it.”"),
+    (some(Order.flask), "Paid 36 of 40", "“Oh, that's lovely work.”"),
+    (some(Order.vial), "Paid 30 of 30", "“Flawless. I shall tell everyone.”"),
+  )
+
+  var game = Game.new()
+  if made is some(order) { game.make(order) } else { _ = game.press(" ") }
+  screen = game.press("\r")
+  expect screen.contains(paid) and screen.contains(words)
+}
+
+test "at the verdict, Esc, ? and Backspace change nothing" {
+  var game = Game.new()
+  at_verdict = game.press(" \r")
+  expect at_verdict.contains("Paid") and game.press(each(escape, "?", backspace)) == at_verdict
 }
 
 test "a sold piece no longer cools or cracks" {

@@ -1,7 +1,8 @@
 // The shelf's screen: the pieces, and which of them is selected.
-import ./game { Game, home, left, right }
+import ./game { Game, end, escape, home, left, right }
 import ./glass
 import ./orders { Order }
+import ./hands
 
 test "the shelf shows the piece that was made, and not the one that was ordered" {
   var game = Game.new()
@@ -27,6 +28,44 @@ test "the shelf opens at the newest piece, and scrolls to the oldest" {
   expect game.press(left).contains("▸ 65 ◂")
   expect game.press(home + left).contains("▸ 36 ◂")
   expect game.press("s").contains("try this one again")
+}
+
+test "on the shelf, ? and n change nothing, and Esc returns to the verdict" {
+  var game = Game.new()
+  (at_verdict, on_shelf) = (game.press(" \r"), game.press("s"))
+  expect on_shelf.contains("1 of 1")
+  expect game.press("?") == on_shelf and game.press("n") == on_shelf
+  expect game.press(escape) == at_verdict
+}
+
+fn with_thirty_flasks(size: (Int, Int)) -> Game {
+  var game = Game.new(size), stock = shelf.Shelf.new()
+  shape = hands.made_by_the_method(:flask).glass.outline()
+  for id in 0..30 {
+    stock.add(Piece { id: "{id}", order: :flask, outline: shape, shape: 100, walls: 100, pay: 40 })
+  }
+
+  game.app = App.new(stock)
+  game
+}
+
+test "Home and End go to the ends of a long shelf, whose purse has a comma" {
+  var game = with_thirty_flasks((80, 24))
+  expect game.screen().contains("Purse 1,200")
+  expect game.press("s").contains(" 30 of 30")
+  expect game.press(home).contains(" 1 of 30")
+  expect game.press(end).contains(" 30 of 30")
+  expect game.press(right).contains(" 30 of 30")
+}
+
+test "a taller window has more planks, and a wider one has more pieces on each" {
+  (size, planks) = each(((80, 24), List.filled(1, 4)), ((80, 44), [4, 4]), ((160, 44), [8, 8]))
+  var game = with_thirty_flasks(size)
+
+  // Each piece's pay is written on its plank.
+  rows = game.press("s").lines().filter(row => not row.contains("crowns"))
+  expect rows.map(row => row.words().list().count(word => word == "40")).filter(count => count > 0)
+    == planks
 }
 
 test "any piece that a file could hold can be shown" (piece: shelf.Piece, columns: u8, rows: u8) {

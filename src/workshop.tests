@@ -1,5 +1,5 @@
 // The bench's screen: its keys and its readouts, and how they fit.
-import ./game { Choices, Game, backspace, ctrl_h, down, right }
+import ./game { Choices, Game, backspace, ctrl_h, down, escape, right }
 import ./hands { Cause }
 
 test "the first customer wants a flask, and its outline waits around the lump" {
@@ -49,6 +49,14 @@ test "the pipette, the beads and the dumbbell follow the retort, and then the fl
 test "the shelf can't be opened in the middle of a piece" {
   var game = Game.new()
   expect game.press(" s").contains("Tool 28 mm")
+}
+
+test "Esc returns to the bench from the help or the shelf, and does nothing at the bench" {
+  var game = Game.new()
+  (before, at_bench) = (copy game.app.bench, game.screen())
+  (key, shown) = each(("?", "? back"), ("s", "s back"), ("", "Tool 28 mm"))
+  expect game.press(key).contains(shown)
+  expect game.press(escape) == at_bench and game.app.bench == before
 }
 
 test "neither an untouched lump nor a broken piece can be sold" {
