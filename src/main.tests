@@ -1,6 +1,6 @@
-// How the program starts and ends, and how it treats its terminal, which is a fake that the tests
-// can look inside. Time is simulated, so waiting takes no time. A test that sells a piece, or needs
-// the shelf's file, belongs in visits.tests.
+// How the game treats its terminal, and how it ends. The terminal is a fake that the tests can look
+// inside, and time is simulated. A test that sells a piece, or needs the shelf's file, belongs in
+// visits.tests.
 import sockets { FakeSignals }
 import system { FakeDisk, FakeEnv, FakeLog, FakeStdin, FakeStdout }
 import tasks
@@ -41,6 +41,24 @@ test "with a piece in progress, q waits for a y, and Ctrl-C still interrupts" {
   Stdin.after(11s, answer)
   expect Int(main()) == exit_code and Clock.monotonic() - started >= 11s
   expect storage.load(home).pieces.is_empty()
+}
+
+test "Ctrl-L redraws the question about quitting, and y still answers it" {
+  run_as_written()
+  Stdin.after(1s, "Fq")
+  Stdin.after(2s, "\x0c")
+  Stdin.after(4s, "y")
+  (exit_code, _) = tasks.all(
+    () => main(),
+    () => {
+      _ = tasks.sleep(3s)
+      var screen = tui.Pane.new(80, 24, 0)
+      _ = screen.push(Stdout.out)
+      expect screen.frame(0).text().contains("Quit, and lose this piece?")
+    },
+  )
+
+  expect exit_code == 0
 }
 
 test "the terminal is put back after SIGTERM" {

@@ -1,5 +1,5 @@
 // The bench's screen: its keys and its readouts, and how they fit.
-import ./game { Choices, Game, backspace, ctrl_h, down, escape, right }
+import ./game { Choices, Game, backspace, ctrl_h, down, escape, left, right }
 import ./hands { Cause }
 
 test "the first customer wants a flask, and its outline waits around the lump" {
@@ -100,6 +100,21 @@ test "the readout and the gauge measure the glass at their own place" {
     wall = piece.wall(piece.ring_at(column * 4 * mm + 2 * mm) else panic("it's past the tip"))
     expect Int(bar) - Int('▁') == min(wall / 700, 7)
   }
+}
+
+test "past the tip, the tool measures nothing, and a pinch can't crack the glass" {
+  var game = Game.new()
+  rows = game.press(right.repeat(8)).lines()
+  expect rows.any(row => row.trim() == "Tool 60 mm: past the tip")
+  _ = game.press("p")
+  for (keys, seconds) in [("", 20), ("p", 3)] {
+    for _ in 0..seconds * ring.ticks_per_second {
+      expect not game.hold(keys, 1).contains("!") and game.app.bench.warnings().is_empty()
+    }
+  }
+
+  expect game.app.bench.loss is none
+  expect game.press(left.repeat(8)).contains("Tool 28 mm") and game.screen().contains("° rigid")
 }
 
 test "Ctrl-H starts over, from a stretch or a burst, and starts no hurry" {
