@@ -2,6 +2,7 @@
 import extra/term_ui as ui
 import extra/tui { Run }
 import ./app { App }
+import ./gauge { Soundness }
 import ./ink { plain, strong, tinted }
 import ./ring { degree }
 import ./scene
@@ -32,10 +33,10 @@ pub fn show(edit app: App) {
   ink.line([plain("     rigid  ")] + heat_scale() + [plain("  runny. Grey glass holds its shape.")])
   ink.line([
     plain("     walls  "),
-    tinted("▇ too thick  ", ink.grey),
-    tinted("▄ sound  ", ink.green),
-    tinted("▂ too thin  ", ink.gold),
-    tinted("▁ ready to burst", ink.red),
+    tinted("▇ too thick  ", Soundness.too_thick.light),
+    tinted("▄ sound  ", Soundness.sound.light),
+    tinted("▂ too thin  ", Soundness.too_thin.light),
+    tinted("▁ ready to burst", Soundness.bursting.light),
   ])
   ui.spacer()
   ink.line(ink.keys([("?", "back"), ("q", "quit")]))

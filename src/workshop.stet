@@ -4,7 +4,7 @@ import extra/term_ui as ui
 import extra/tui { Frame, Key, Run, Style }
 import ./app { App }
 import ./bench { Bench, Move }
-import ./glass { Glass }
+import ./gauge
 import ./hazards { Hazard }
 import ./ink { plain, strong, tinted }
 import ./orders { Design }
@@ -118,7 +118,7 @@ fn draw_stage(edit frame: Frame, app: App, has_shades: Bool) {
   }
 
   draw_tool(edit frame, picture, camera, bench, has_shades)
-  draw_wall_gauge(edit frame, camera, bench, app.order.design())
+  gauge.draw(edit frame, camera, bench.glass, app.order.design())
   if not bench.has_begun {
     banner(
       edit frame,
@@ -198,61 +198,6 @@ fn draw_tool(edit frame: Frame, picture: Picture, camera: Camera, bench: Bench, 
   }
 }
 
-const bars = ["▁", "▂", "▃", "▄", "▅", "▆", "▇", "█"]
-
-fn draw_wall_gauge(edit frame: Frame, camera: Camera, bench: Bench, design: Design) {
-  row = frame.rows - 1
-  frame.put_row(whole(camera.origin.x) - 6, row, [tinted("walls", ink.grey)])
-  for strip in camera.strips(bench.glass.length()) {
-    wall = worst_wall(walls_in(strip, bench.glass), design)
-    frame.put_row(strip.column, row, [
-      tinted(bars[min(wall / 700, bars.size - 1)], soundness(wall, design).light),
-    ])
-  }
-}
-
-// The wall of each ring that's even partly in a strip. The one at its middle also leads the list,
-// since a bar shows that one if they're all sound.
-fn walls_in(strip: Strip, piece: Glass) -> List<Size> {
-  first = piece.ring_at(strip.from) else panic("a strip is past the tip")
-  middle = piece.ring_at(strip.middle()) else panic("a strip is past the tip")
-  last = piece.ring_at(strip.to - 1) else panic("a strip is past the tip")
-  [piece.wall(middle)] + List.filled_by(last + 1 - first, at => piece.wall(first + at))
-}
-
-// These run from the best to the worst.
-table Soundness | light: Light {
-  sound         | ink.green
-  too_thick     | ink.grey
-  too_thin      | ink.gold
-  bursting      | ink.red
-}
-
-fn soundness(wall: Size, design: Design) -> Soundness {
-  if wall < hazards.bursting_wall { return :bursting }
-  if wall < design.thinnest_wall { return :too_thin }
-  if wall > design.thickest_wall { :too_thick } else { :sound }
-}
-
-// Of two walls that are unsound in the same way, the one that's further from sound is the worse.
-fn worst_wall(walls: [Size], design: Design) -> Size {
-  require not walls.is_empty()
-
-  // It's one of the walls, and none of the others is of a worse kind.
-  claim walls.has(result)
-  claim every wall in walls {
-    Int(soundness(wall, design)) <= Int(soundness(result, design))
-  }
-
-  // A green bar never stands for a wall that would cost marks.
-  claim if soundness(result, design) is :sound {
-    every wall in walls { verdict.flaw(wall, design) == 0 }
-  }
-
-  walls.max_by(wall => (Int(soundness(wall, design)), verdict.flaw(wall, design)))
-    else panic("there are no walls")
-}
-
 fn tool_readout(bench: Bench, design: Design) -> List<Run> {
   place = plain("Tool {in_mm(bench.tool)} mm: ")
   index = bench.glass.ring_at(bench.tool) else return [place, tinted("past the tip", ink.grey)]
@@ -266,7 +211,7 @@ fn tool_readout(bench: Bench, design: Design) -> List<Run> {
     plain("   width {width_at(bench.glass.outline(), bench.tool)}"),
     tinted(" (wants {width_at(design.outline(), bench.tool)})", ink.blue),
     plain("   wall "),
-    tinted(in_tenths(wall), soundness(wall, design).light),
+    tinted(in_tenths(wall), gauge.soundness(wall, design).light),
     tinted(
       " (wants {in_tenths(design.thinnest_wall)}–{in_tenths(design.thickest_wall)})",
       ink.blue,
