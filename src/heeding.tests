@@ -1,11 +1,12 @@
 // The player in these tests knows only the words of a warning, and which key makes which move.
 import extra/tui
+import ./banners { warning }
 import ./hands {
   Cause, Gesture, Gestures, Step, also_cold, cold_and_melting, holding, is_ruled_out, keys_named,
   steps_in, warned_of,
 }
 import ./ring { ticks_per_second }
-import ./workshop { moves, warning }
+import ./workshop { moves }
 
 const slowest_reaction = 3 * ticks_per_second / 2
 

@@ -1,18 +1,17 @@
 // The screen on which the glass is worked, and its keys.
 import uuid
 import extra/term_ui as ui
-import extra/tui { Frame, Key, Run, Style }
+import extra/tui { Frame, Key }
 import ./app { App }
+import ./banners
 import ./bench { Bench, Move }
 import ./gauge
-import ./hazards { Hazard }
-import ./ink { plain, strong, tinted }
-import ./orders { Design }
-import ./outline { Section, in_mm, in_tenths, mm }
-import ./picture { Light, Picture, rgb, whole }
-import ./ring { Jet, Spin, Tilt, degree }
-import ./scene { Camera, Strip }
-import ./verdict
+import ./ink { plain, tinted }
+import ./outline { Section, mm }
+import ./picture { Picture, rgb, whole }
+import ./readouts
+import ./ring
+import ./scene { Camera }
 
 pub const moves: List<(Key, Move)> = [
   (:char('f'), :heat_to_tool),
@@ -53,15 +52,15 @@ pub fn show(edit app: App, has_shades: Bool, is_behind: Bool) {
   ui.row(() => {
     ink.line([tinted("“{design.request}”", ink.grey)])
     ui.spacer()
-    if app.is_hurrying and app.bench.loss is none { ink.line([hurry_readout(app.bench)]) }
+    if app.is_hurrying and app.bench.loss is none { ink.line([readouts.of_hurry(app.bench)]) }
   })
 
   ui.canvas((edit frame) => draw_stage(edit frame, app, has_shades))
 
   // A broken piece leaves its rows blank, so that the picture doesn't jump.
   is_whole = app.bench.loss is none
-  ink.line(if is_whole { tool_readout(app.bench, design) } else { [plain(" ")] })
-  ink.line(if is_whole { pipe_readout(app.bench, design) } else { [plain(" ")] })
+  ink.line(if is_whole { readouts.of_tool(app.bench, design) } else { [plain(" ")] })
+  ink.line(if is_whole { readouts.of_pipe(app.bench, design) } else { [plain(" ")] })
   for line in design.method.lines() { ink.line([tinted(line, ink.blue)]) }
   if is_whole {
     list_keys(app)
@@ -111,76 +110,12 @@ fn draw_stage(edit frame: Frame, app: App, has_shades: Bool) {
   picture.paint(edit frame, has_shades)
   frame.put(0, rows, " ".repeat(frame.columns), ink.page)
 
-  if bench.loss is some(cause) {
-    banner(edit frame, 1, cause.obituary, alarm)
-    banner(edit frame, 2, "Press Backspace for a fresh lump.", ink.page)
-    return
-  }
+  if bench.loss is some(cause) { return banners.draw_loss(edit frame, cause) }
 
   draw_tool(edit frame, picture, camera, bench, has_shades)
   gauge.draw(edit frame, camera, bench.glass, app.order.design())
-  if not bench.has_begun {
-    banner(
-      edit frame,
-      0,
-      "The glass will wait for your first move. Press ? to learn how.",
-      ink.page,
-    )
-  }
-
-  draw_warnings(edit frame, camera, bench)
-}
-
-const alarm = Style {
-  color: rgb(255, 255, 255).color(),
-  background: rgb(175, 25, 20).color(),
-  bold: true,
-}
-
-fn banner(edit frame: Frame, row: Int, text: Str, style: Style) {
-  frame.put((frame.columns - tui.display_width(text)) / 2 - 1, row, " {text} ", style)
-}
-
-pub fn warning(bench: Bench, hazard: Hazard) -> Text {
-  fixes = bench.remedy(hazard).map(fix => "{fix.words} ").join("")
-  "{hazard.alarm} {fixes}{caution(hazard, bench.tilt, bench.spin)}"
-}
-
-// Strain is slow to ease, so a warning rules out all that would add to it. To fit on one row, it
-// leaves out a setting that it's already asking to have changed.
-table caution(hazard: Hazard, tilt: Tilt, spin: Spin) -> Str {
-  :burst | :down | :fast => "Don't puff."
-  :burst | :down | _     => "Don't puff or spin fast."
-  :burst | _     | :fast => "Don't puff or tilt down."
-  :burst | _     | _     => "Don't puff, tilt down or spin fast."
-  :chill | _     | _     => "Leave it in the furnace."
-  :crush | _     | _     => "Heat it. Don't pinch until this has gone."
-  :slump | _     | _     => "Keep the spin steady."
-  :tear  | :down | _     => "Don't puff."
-  :tear  | _     | _     => "Don't puff or tilt down."
-  :melt  | _     | _     => "Keep the torch off."
-}
-
-// Each warning has a row of its own, with a fuse that shows how near the piece is to breaking.
-fn draw_warnings(edit frame: Frame, camera: Camera, bench: Bench) {
-  points = bench.glass.outline().points
-  for hazard in bench.warnings() {
-    point = points[bench.strain(hazard).spot + 1]
-    spot = camera.spot(point.x, point.section.drop + point.section.radius)
-
-    // A mark on the last row would hide a bar of the gauge.
-    frame.put(whole(spot.x), min(whole(spot.y / 2.0), frame.rows - 2), "!", alarm)
-  }
-
-  for row, hazard in bench.warnings() {
-    burnt = (bench.strain(hazard).level * 10).ceil_div(hazards.breaking_strain)
-    banner(
-      edit frame,
-      row,
-      "{warning(bench, hazard)} {"█".repeat(burnt)}{"░".repeat(10 - burnt)}",
-      alarm,
-    )
-  }
+  if not bench.has_begun { banners.draw_welcome(edit frame) }
+  banners.draw_warnings(edit frame, camera, bench)
 }
 
 // The tool's two jaws stand off from the glass, and close on it in a pinch.
@@ -196,62 +131,4 @@ fn draw_tool(edit frame: Frame, picture: Picture, camera: Camera, bench: Bench, 
       }
     }
   }
-}
-
-fn tool_readout(bench: Bench, design: Design) -> List<Run> {
-  place = plain("Tool {in_mm(bench.tool)} mm: ")
-  index = bench.glass.ring_at(bench.tool) else return [place, tinted("past the tip", ink.grey)]
-  (heat, wall) = (bench.glass.rings[index].heat, bench.glass.wall(index))
-  [
-    place,
-    strong(
-      "{heat / degree}° {if bench.glass.rings[index].is_soft() { "soft" } else { "rigid" }}",
-      scene.glow(heat),
-    ),
-    plain("   width {width_at(bench.glass.outline(), bench.tool)}"),
-    tinted(" (wants {width_at(design.outline(), bench.tool)})", ink.blue),
-    plain("   wall "),
-    tinted(in_tenths(wall), gauge.soundness(wall, design).light),
-    tinted(
-      " (wants {in_tenths(design.thinnest_wall)}–{in_tenths(design.thickest_wall)})",
-      ink.blue,
-    ),
-  ]
-}
-
-fn width_at(shape: outline.Outline, x: Size) -> Int { in_mm(2 * (shape.at(x)?.radius else 0)) }
-
-fn pipe_readout(bench: Bench, design: Design) -> List<Run> {
-  dial = "●".repeat(Int(bench.spin)) + "○".repeat(Spin.all.size - 1 - Int(bench.spin))
-  stance = if bench.depth is :out { bench.tilt.name } else { "in the furnace" }
-  [
-    plain("Length {in_mm(bench.glass.length())} mm"),
-    tinted(" (wants {in_mm(design.outline().length())})", ink.blue),
-    plain("   Spin "),
-    setting("{dial} {bench.spin.name}", bench.spin is :steady),
-    plain("   Pipe "),
-    setting(stance, bench.depth is :out and bench.tilt is :level),
-    jet_readout(bench.jet),
-  ]
-}
-
-fn jet_readout(jet: Jet?) -> Run {
-  match jet {
-    some(:torch) => strong("   Torch lit", ink.gold)
-    some(:air) => strong("   Cold air on", ink.blue)
-    none => plain("")
-  }
-}
-
-fn hurry_readout(bench: Bench) -> Run {
-  if bench.needs_usual_speed() {
-    tinted("Hurry held ", ink.grey)
-  } else {
-    strong("Hurrying ", ink.gold)
-  }
-}
-
-// A setting stands out while it's changing the glass.
-fn setting(text: Str, is_at_rest: Bool) -> Run {
-  if is_at_rest { plain(text) } else { strong(text, ink.gold) }
 }
