@@ -4,7 +4,6 @@ import ./bench { Bench }
 import ./hazards { Hazard }
 import ./ink
 import ./picture { rgb, whole }
-import ./ring { Spin, Tilt }
 import ./scene { Camera }
 
 const urgent = Style {
@@ -42,28 +41,8 @@ pub fn draw_warnings(edit frame: Frame, camera: Camera, bench: Bench) {
     banner(
       edit frame,
       row,
-      "{warning(bench, hazard)} {"█".repeat(burnt)}{"░".repeat(10 - burnt)}",
+      "{bench.warning(hazard)} {"█".repeat(burnt)}{"░".repeat(10 - burnt)}",
       urgent,
     )
   }
-}
-
-pub fn warning(bench: Bench, hazard: Hazard) -> Text {
-  fixes = bench.remedy(hazard).map(fix => "{fix.words} ").join("")
-  "{hazard.alarm} {fixes}{caution(hazard, bench.tilt, bench.spin)}"
-}
-
-// Strain is slow to ease, so a warning rules out all that would add to it. To fit on one row, it
-// leaves out a setting that it's already asking to have changed.
-table caution(hazard: Hazard, tilt: Tilt, spin: Spin) -> Str {
-  :burst | :down | :fast => "Don't puff."
-  :burst | :down | _     => "Don't puff or spin fast."
-  :burst | _     | :fast => "Don't puff or tilt down."
-  :burst | _     | _     => "Don't puff, tilt down or spin fast."
-  :chill | _     | _     => "Leave it in the furnace."
-  :crush | _     | _     => "Heat it. Don't pinch until this has gone."
-  :slump | _     | _     => "Keep the spin steady."
-  :tear  | :down | _     => "Don't puff."
-  :tear  | _     | _     => "Don't puff or tilt down."
-  :melt  | _     | _     => "Keep the torch off."
 }

@@ -1,4 +1,5 @@
 // Warnings as the player sees them, on the screen and on the clock.
+import ./bench { alarm }
 import ./game { Game, backspace, column_of, down, right, tick }
 import ./glass
 import ./hands { Cause }
@@ -18,7 +19,7 @@ test "every frame of the two seconds before a piece breaks shows the warning" {
   game.app.bench = hands.warned_of(cause)
   var screen = game.press(held_key(cause))
   while game.app.bench.loss is none {
-    expect screen.contains(cause.hazard.alarm)
+    expect screen.contains(alarm(cause.hazard))
     warned += 1
     screen = game.hold(held_key(cause), 1)
   }

@@ -1,5 +1,5 @@
 // One piece being worked: the glass, and the controls that act on it as time passes.
-part heeding
+part heeding, warnings
 
 import ./glass { Glass }
 import ./hazards { Hazard, Strain }
@@ -35,16 +35,6 @@ pub type Move =
   | tilt_down
   | spin_slower
   | spin_faster
-
-// Something that a warning asks for, and the presses that it takes.
-pub table Fix  | move: Move   | presses: Size | words: Str {
-  level_pipe   | :tilt_up     | 1             | "Tilt up (↑)."
-  slow_down    | :spin_slower | 1             | "Spin slower (a)."
-  speed_up     | :spin_faster | 1             | "Spin faster (d)."
-  restart_spin | :spin_faster | 2             | "Spin faster (d twice)."
-  reheat       | :heat_whole  | 1             | "Reheat it all (F)."
-  douse        | :torch       | 1             | "Put out the torch (t)."
-}
 
 pub type Bench {
   pub readonly glass: Glass,
@@ -93,28 +83,6 @@ type Strains = List<Strain> where it.size == Hazard.all.size
 pub fn Bench.new() -> Bench { Bench { glass: Glass.gather() } }
 
 pub fn Bench.strain(self, hazard: Hazard) -> Strain { @strains[Int(hazard)] }
-
-// The hazards that the player has to be shown.
-pub fn Bench.warnings(self) -> List<Hazard> {
-  Hazard.all.filter(hazard => @strain(hazard).is_warning())
-}
-
-// The controls that a warning asks the player to change. Each drops out once it's made, since
-// another press could undo it, or lead to another hazard.
-pub fn Bench.remedy(self, hazard: Hazard) -> List<Fix> {
-  var fixes = List<Fix>()
-  if hazard is :burst | :tear and @tilt is :down { fixes.push(:level_pipe) }
-  match (hazard, @spin) {
-    (:burst, :fast) => fixes.push(:slow_down)
-    (:slump, :slow) => fixes.push(:speed_up)
-    (:slump, :stopped) => fixes.push(:restart_spin)
-    (:melt, _) if @jet is some(:torch) => fixes.push(:douse)
-    else => {}
-  }
-
-  if hazard is :chill and @depth is not :whole { fixes.push(:reheat) }
-  fixes
-}
 
 pub fn Bench.apply(edit self, move: Move) {
   // A move only sets the controls, so it takes time to shape the glass or to break it.

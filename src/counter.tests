@@ -1,4 +1,5 @@
 // The verdict's screen: the pay, and the remarks on the picture.
+import ./bench { alarm }
 import ./game { Game, backspace, column_of, escape }
 import ./hands
 import ./orders { Order }
@@ -83,7 +84,7 @@ test "however a piece is fumbled, it can be drawn, judged and shelved" (
   if game.app.bench.loss is some(cause) {
     expect screen.contains(cause.obituary)
   } else {
-    expect game.app.bench.warnings().all(hazard => screen.contains(hazard.alarm))
+    expect game.app.bench.warnings().all(hazard => screen.contains(alarm(hazard)))
     expect game.press("\r").contains("Paid")
     game.expect_remarks_shown()
     expect game.press("s").contains("1 of 1")

@@ -2,6 +2,7 @@
 import extra/term_ui as ui
 import extra/tui { Frame }
 import ./app { App }
+import ./bench { alarm }
 import ./eyes
 import ./hands { Cause }
 import ./hazards { Hazard }
@@ -94,7 +95,7 @@ pub fn Game.lose_piece(edit self, cause: Cause) {
 
 // The row of the screen that warns of this hazard.
 pub fn Game.warning(edit self, hazard: Hazard) -> Text {
-  @screen().lines().first_where(line => line.contains(hazard.alarm))
+  @screen().lines().first_where(line => line.contains(alarm(hazard)))
     else panic("there's no warning")
 }
 

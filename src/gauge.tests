@@ -1,8 +1,8 @@
 // The gauge of the walls, read off the screen.
 import extra/tui
+import ./bench { alarm }
 import ./game { Game }
 import ./hands
-import ./hazards { Hazard }
 import ./ink
 import ./orders { Order }
 import ./outline { mm }
@@ -105,6 +105,6 @@ test "a warning's mark hides no bar, however low its spot hangs" {
   player.hold(none, 2, now => now.warnings().has(:melt))
   var game = Game.new((80, 20))
   game.app.bench = player.bench
-  expect game.screen().contains(Hazard.melt.alarm)
+  expect game.screen().contains(alarm(:melt))
   game.expect_honest_gauge()
 }

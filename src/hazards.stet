@@ -16,15 +16,14 @@ pub const breaking_strain = 1000
 // The least warning that a player gets, which is two seconds.
 pub const fair_warning = 2 * ring.ticks_per_second
 
-// `builds` and `eases` are the strain that's gained or lost in a tick. A warning begins with
-// `alarm`.
-pub table Hazard | builds: Size | eases: Size | alarm: Str               | obituary: Str {
-  burst          | 25           | 10          | "Thin enough to burst!"  | "It burst: the wall was too thin."
-  chill          | 6            | 50          | "Cold enough to crack!"  | "It got too cold, and cracked."
-  crush          | 25           | 5           | "Stiff enough to crack!" | "It cracked: cold glass can't be pinched."
-  slump          | 16           | 25          | "Sagging off the pipe!"  | "It sagged right off the pipe."
-  tear           | 16           | 25          | "Long enough to fall!"   | "It stretched too far, and fell."
-  melt           | 20           | 25          | "Hot enough to melt!"    | "The torch melted a hole in it."
+// `builds` and `eases` are the strain that's gained or lost in a tick.
+pub table Hazard | builds: Size | eases: Size | obituary: Str {
+  burst          | 25           | 10          | "It burst: the wall was too thin."
+  chill          | 6            | 50          | "It got too cold, and cracked."
+  crush          | 25           | 5           | "It cracked: cold glass can't be pinched."
+  slump          | 16           | 25          | "It sagged right off the pipe."
+  tear           | 16           | 25          | "It stretched too far, and fell."
+  melt           | 20           | 25          | "The torch melted a hole in it."
 }
 
 // Returns the ring that the hazard threatens, or none if it isn't a threat just now.

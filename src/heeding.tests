@@ -1,6 +1,4 @@
 // The player in these tests knows only the words of a warning, and which key makes which move.
-import extra/tui
-import ./banners { warning }
 import ./hands {
   Cause, Gesture, Gestures, Step, also_cold, cold_and_melting, holding, is_ruled_out, keys_named,
   steps_in, warned_of,
@@ -24,7 +22,7 @@ fn press_keys_in(edit bench: Bench, words: Str) {
 // Returns whether there was one.
 fn heed_due_warnings(edit bench: Bench, reaction: Reaction) -> Bool {
   due = bench.warnings().filter(hazard => bench.strain(hazard).warned_ticks == reaction)
-  for words in due.map(hazard => warning(bench, hazard)) { press_keys_in(edit bench, words) }
+  for words in due.map(hazard => bench.warning(hazard)) { press_keys_in(edit bench, words) }
   not due.is_empty()
 }
 
@@ -84,12 +82,6 @@ test "a player who heeds every warning never loses a piece" (
   expect bench.loss is none
 }
 
-test "a warning says to let go of any key that would break the piece" {
-  cause = each(Cause.blown_thin, :blown_long, :pinched_cold)
-  words = if cause.held is some(:puff) { "Don't puff" } else { "Don't pinch" }
-  expect warning(warned_of(cause), cause.hazard).contains(words)
-}
-
 // Returns the bench just after its warning was heeded, as late as it may be.
 fn heeded_late(cause: Cause) -> Bench {
   var bench = warned_of(cause)
@@ -98,7 +90,7 @@ fn heeded_late(cause: Cause) -> Bench {
     bench.tick()
   }
 
-  press_keys_in(edit bench, warning(bench, cause.hazard))
+  press_keys_in(edit bench, bench.warning(cause.hazard))
   bench
 }
 
@@ -106,8 +98,7 @@ fn heeded_late(cause: Cause) -> Bench {
 fn work_on(take start: Bench, hazard: Hazard, gestures: [Gesture]) -> Bench {
   var bench = start
   for gesture in gestures {
-    is_allowed =
-      gesture.move is some(move) and not is_ruled_out(move, warning(bench, hazard), bench)
+    is_allowed = gesture.move is some(move) and not is_ruled_out(move, bench.warning(hazard), bench)
     for step in steps_in([gesture]) {
       if not bench.warnings().has(hazard) { return bench }
       match step {
@@ -152,23 +143,10 @@ test "a player who keeps to a warning's words can go on working" (
   expect work_on(heeded_late(cause), cause.hazard, gestures).loss != cause.hazard
 }
 
-test "every warning fits on the smallest screen, however the controls are set" {
-  var bench = Bench.new()
-  for spin in [Move.spin_slower, :spin_slower] + List.filled(each(0..4), Move.spin_faster) {
-    bench.apply(spin)
-  }
-
-  bench.apply(each(Move.torch, :air, :tool_left))
-  bench.apply(each(Move.tilt_down, :tilt_up, :heat_whole))
-
-  // The fuse and the margins take 13 columns.
-  expect tui.display_width(warning(bench, each(Hazard.all))) + 13 <= 80
-}
-
 test "pressing the keys of two warnings, from the top down, saves a piece that's cold and long" {
   var bench = also_cold(:stretched_long)
   expect bench.warnings() == [:chill, :tear]
-  for words in bench.warnings().map(hazard => warning(bench, hazard)) {
+  for words in bench.warnings().map(hazard => bench.warning(hazard)) {
     press_keys_in(edit bench, words)
   }
 
@@ -183,9 +161,9 @@ test "cold and another warning can be heeded in either order, however soon the s
   for (first, second) in [(Hazard.chill, cause.hazard), (cause.hazard, Hazard.chill)] {
     for delay in 0..slowest_reaction {
       var bench = copy start
-      press_keys_in(edit bench, warning(start, first))
+      press_keys_in(edit bench, start.warning(first))
       for _ in 0..delay { bench.tick() }
-      press_keys_in(edit bench, warning(start, second))
+      press_keys_in(edit bench, start.warning(second))
 
       // Any warning that comes up after these is heeded too.
       play_with_care(edit bench, rest(20), 1)
@@ -200,35 +178,14 @@ test "cold and melting can be heeded in either order, however soon the second fo
   for (first, second) in [(Hazard.chill, Hazard.melt), (Hazard.melt, Hazard.chill)] {
     for delay in 0..=slowest_reaction - start.strain(second).warned_ticks {
       var bench = copy start
-      press_keys_in(edit bench, warning(start, first))
+      press_keys_in(edit bench, start.warning(first))
       for _ in 0..delay { bench.tick() }
-      press_keys_in(edit bench, warning(start, second))
+      press_keys_in(edit bench, start.warning(second))
       for _ in rest(5) { bench.tick() }
       expect bench.loss is none and bench.warnings().is_empty()
       expect bench.jet is none and bench.depth is :whole
     }
   }
-}
-
-test "only the one t that a warning asked for is passed over, and only for two seconds" {
-  var bench = warned_of(:torched_thin)
-  bench.apply(each(Move.heat_whole, :heat_to_tool))
-  var later = copy bench
-  bench.apply(:torch)
-  expect bench.jet is none and bench.depth is not :out
-  bench.apply(:torch)
-  expect bench.jet == :torch and bench.depth is :out
-
-  for _ in rest(2) { later.tick() }
-  later.apply(:torch)
-  expect later.jet == :torch and later.depth is :out
-}
-
-test "a torch that was put out by t or c can be lit again at once, even during its warning" {
-  var bench = warned_of(:torched_thin)
-  bench.apply(each(Move.torch, :air))
-  bench.apply(:torch)
-  expect bench.jet == :torch
 }
 
 test "doing what a warning says saves the piece, with either jet playing anywhere on it" {

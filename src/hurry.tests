@@ -1,5 +1,6 @@
 // The hurry as the player sees it, on the screen and on the clock. app.tests has its beats.
 import ./app { App }
+import ./bench { alarm }
 import ./game { Game, backspace, down, right, tick, up }
 import ./hands { Cause }
 import ./hazards { Hazard }
@@ -143,7 +144,7 @@ test "a piece that's hurried into danger gets its whole warning, on the clock" {
   }
 
   _ = game.press("h" + keys) + patient.press(keys)
-  expect game.wait_for(hazard.alarm) < patient.wait_for(hazard.alarm)
+  expect game.wait_for(alarm(hazard)) < patient.wait_for(alarm(hazard))
   expect game.screen().contains("Hurry held") and game.app.bench == patient.app.bench
   lasted = game.wait_for(hazard.obituary)
   expect lasted >= 2s and lasted == patient.wait_for(hazard.obituary)

@@ -6,6 +6,7 @@ import system { FakeDisk, FakeEnv, FakeLog, FakeStdin, FakeStdout }
 import tasks
 import unix { FakeTerminal }
 import extra/tui
+import ./bench { alarm }
 import ./hands
 import ./hazards { Hazard }
 
@@ -104,7 +105,7 @@ type Eyes { screen: tui.Pane = tui.Pane.new(80, 24, 0), seen: Sights = Sights {}
 fn Eyes.look(edit self, now: MonotonicTime, bytes: [u8]) {
   _ = @screen.push(bytes)
   for row in @screen.frame(0).text().lines() {
-    if row.contains(Hazard.slump.alarm) { @seen.warnings.push((now, 10 - row.count("░"))) }
+    if row.contains(alarm(:slump)) { @seen.warnings.push((now, 10 - row.count("░"))) }
     if row.contains(Hazard.slump.obituary) and @seen.fall is none { @seen.fall = now }
   }
 }
