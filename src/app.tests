@@ -1,4 +1,5 @@
-import ./hands { Cause, Gestures, Hands, Step, following_the_method, steps_in, warned_of }
+import ./bench { Step }
+import ./hands { Cause, Gestures, Hands, following_the_method, steps_in, warned_of }
 import ./ring { ticks_per_second }
 
 fn hurrying(take bench: Bench) -> App { App { bench, is_hurrying: true } }

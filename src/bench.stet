@@ -36,6 +36,9 @@ pub type Move =
   | spin_slower
   | spin_faster
 
+// All that can happen at the bench.
+pub type Step = make(Move) | tick
+
 pub type Bench {
   pub readonly glass: Glass,
   pub readonly tool: Size = 28 * mm,
@@ -50,7 +53,8 @@ pub type Bench {
   pub readonly has_begun: Bool = false,
   puff_ticks: PressTicks = 0,
   pinch_ticks: PressTicks = 0,
-  // For how long the player may still be reaching for a `t` that a warning asked for.
+  // For how long the player may still be reaching for a `t` that a warning asked for. Only
+  // `time_douse` sets this.
   douse_ticks: Size = 0,
   // There's one for each hazard.
   strains: Strains = List.filled(Hazard.all.size, Strain.new()),
@@ -91,14 +95,9 @@ pub fn Bench.apply(edit self, move: Move) {
   if @loss is not none { return }
   if move is not :tool_left | :tool_right { @has_begun = true }
 
-  // Sliding in has levelled the pipe, so a tilt that another warning asked for would only undo the
-  // cure for cold.
-  if move is :tilt_up and @depth is :whole and @strain(:chill).is_warning() { return }
-
-  // Sliding in has put the torch out too, so the press that was to do that mustn't light it again.
-  is_late_douse = move is :torch and @jet is none and @douse_ticks > 0
-  if move is :torch | :air { @douse_ticks = 0 }
-  if is_late_douse { return }
+  is_passed_over = @passes_over(move)
+  @time_douse(:make(move))
+  if is_passed_over { return }
 
   // There's no room to work in the furnace, so these moves draw the piece out.
   if move is :puff | :pinch | :tilt_up | :tilt_down | :torch | :air { @depth = :out }
@@ -120,12 +119,9 @@ pub fn Bench.apply(edit self, move: Move) {
 }
 
 fn Bench.slide(edit self, depth: Depth) {
-  if @is_told_to_douse() { @douse_ticks = hazards.fair_warning }
   @depth = depth
   (@tilt, @jet, @puff_ticks, @pinch_ticks) = (:level, none, 0, 0)
 }
-
-fn Bench.is_told_to_douse(self) -> Bool { @strain(:melt).is_warning() and @jet is some(:torch) }
 
 // Whether something is under way that's timed for the player's hands, and so can't be hurried: a
 // warning, the wait for a `t` that one asked for, a puff or a pinch.
@@ -190,5 +186,5 @@ pub fn Bench.tick(edit self) {
   @loss = Hazard.all.first_where(hazard => @strain(hazard).level >= hazards.breaking_strain)
   @puff_ticks = max(@puff_ticks - 1, 0)
   @pinch_ticks = max(@pinch_ticks - 1, 0)
-  @douse_ticks = if @is_told_to_douse() { hazards.fair_warning } else { max(@douse_ticks - 1, 0) }
+  @time_douse(:tick)
 }

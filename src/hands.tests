@@ -1,12 +1,10 @@
 // A player for the tests, who works the glass by the bench's own moves.
 import extra/tui { Key }
-import ./bench { Bench, Move }
+import ./bench { Bench, Move, Step }
 import ./hazards { Hazard }
 import ./orders { Order }
 import ./outline { mm }
 import ./ring { ticks_per_second }
-
-pub type Step = make(Move) | tick
 
 // `steps` has all that has been done so far.
 pub data Hands { bench: Bench = Bench.new(), steps: List<Step> = [] }

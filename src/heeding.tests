@@ -1,6 +1,6 @@
 // The player in these tests knows only the words of a warning, and which key makes which move.
 import ./hands {
-  Cause, Gesture, Gestures, Step, also_cold, cold_and_melting, holding, is_ruled_out, keys_named,
+  Cause, Gesture, Gestures, also_cold, cold_and_melting, holding, is_ruled_out, keys_named,
   steps_in, warned_of,
 }
 import ./ring { ticks_per_second }

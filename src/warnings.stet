@@ -62,3 +62,26 @@ table caution(hazard: Hazard, tilt: Tilt, spin: Spin) -> Str {
   :tear  | _     | _     => "Don't puff or tilt down."
   :melt  | _     | _     => "Keep the torch off."
 }
+
+// Sliding in levels the pipe and puts out the torch. If a warning asked for `↑` or `t` as well,
+// that key would then draw the piece out again and undo the cure for cold, so it does nothing.
+fn Bench.passes_over(self, move: Move) -> Bool {
+  match move {
+    :tilt_up => @depth is :whole and @strain(:chill).is_warning()
+    :torch => @jet is none and @douse_ticks > 0
+    else => false
+  }
+}
+
+// A `t` is expected from when a warning names it until two seconds after, or until `t` or `c` is
+// pressed. This is called before a move is made, and after a tick.
+fn Bench.time_douse(edit self, step: Step) {
+  is_named = @strain(:melt).is_warning() and @jet is some(:torch)
+  @douse_ticks = match step {
+    :make(:torch | :air) => 0
+    // The torch may have been lit since the last tick, and sliding in is about to put it out.
+    :make(:heat_to_tool | :heat_whole) if is_named => hazards.fair_warning
+    :make(_) => @douse_ticks
+    :tick => if is_named { hazards.fair_warning } else { max(@douse_ticks - 1, 0) }
+  }
+}
