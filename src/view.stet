@@ -5,6 +5,7 @@ import ./counter
 import ./gallery
 import ./help
 import ./ink { plain, strong, tinted }
+import ./quitting
 import ./workshop
 
 const min_columns = 80
@@ -16,11 +17,7 @@ const min_rows = 20
 pub fn show(edit app: App, has_shades: Bool, is_behind: Bool, try_saving: fn(edit App)) {
   if ui.is_pressed(:char('q')) {
     try_saving(edit app)
-    if app.is_working() or not app.unsaved.is_empty() {
-      app.is_asked_to_quit = true
-    } else {
-      ui.quit()
-    }
+    quitting.quit_or_ask(edit app)
   }
 
   ui.with_size((columns, rows) => ui.column(height: :fill, style: ink.page, () => {
@@ -40,35 +37,7 @@ pub fn show(edit app: App, has_shades: Bool, is_behind: Bool, try_saving: fn(edi
     }
   }))
 
-  if app.is_asked_to_quit { ask_about_quitting(edit app) }
-}
-
-// The key that answers goes no further, so it can't work the glass.
-fn ask_about_quitting(edit app: App) {
-  ui.intercept_keys(event => match event {
-    :key(:char('c' | 'z' | 'l'), :ctrl) => false
-    else => {
-      if event is :key(:char('y'), :plain) { ui.quit() } else { app.is_asked_to_quit = false }
-      true
-    }
-  })
-
-  ui.dialog("quit", question(app), width: :fixed(40), () => {
-    if app.is_working() and not app.unsaved.is_empty() {
-      ui.text("The piece in progress would go too.")
-    }
-
-    ink.line(ink.keys([("y", "quit"), ("Any other key", "go back")]))
-  })
-}
-
-// Saving goes on behind the question, so there may be nothing left to lose.
-fn question(app: App) -> Text {
-  if not app.unsaved.is_empty() {
-    return "Quit, and lose {app.unsaved.size.with_noun("sold piece")}?"
-  }
-
-  if app.is_working() { "Quit, and lose this piece?" } else { "Everything is saved now. Quit?" }
+  if app.is_asked_to_quit { quitting.show_question(edit app) }
 }
 
 fn heading(app: App) {
