@@ -172,9 +172,11 @@ pub fn App.crack_off(edit self, id: Str) {
   @unsaved.push(piece)
 }
 
-pub fn App.open_shelf(edit self) { @aside = :shelf(max(@shelf.pieces.size - 1, 0)) }
+pub fn App.open_shelf(edit self) { @aside = :shelf(@shelf.last_position()) }
 
-pub fn App.mark_saved(edit self, take saved: Shelf) {
+// After a save, the shelf is whatever its file holds, which may be more pieces or fewer, and
+// nothing is left to save.
+pub fn App.adopt_saved_shelf(edit self, take saved: Shelf) {
   // An open shelf stays open, at the same piece if that's still there, and otherwise at the last.
   claim if old @aside is some(:shelf(was)) {
     @aside is some(:shelf(now))
@@ -190,11 +192,12 @@ pub fn App.mark_saved(edit self, take saved: Shelf) {
   // So a piece is selected whenever there is one.
   claim if @aside is some(:shelf(now)) { now < @shelf.pieces.size or @shelf.pieces.is_empty() }
 
-  if @aside is some(:shelf(selected)) {
-    id = @shelf.pieces.get(selected)?.id
-    kept = saved.pieces.find_where(piece => piece.id == id)
-    @aside = :shelf(kept else max(saved.pieces.size - 1, 0))
-  }
-
+  if @aside is some(:shelf(selected)) { @aside = :shelf(reselect(selected, @shelf, saved)) }
   (@shelf, @unsaved, @save_problem) = (Frozen.of(saved), [], none)
+}
+
+// Returns the position that the selected piece has on the new shelf, or the last if it has gone.
+fn reselect(selected: Size, before: Shelf, after: Shelf) -> Size {
+  id = before.pieces.get(selected)?.id
+  after.pieces.find_where(piece => piece.id == id) else after.last_position()
 }

@@ -43,7 +43,7 @@ pub fn show(edit app: App, selected: Size, has_shades: Bool) {
     ("q", "quit"),
   ]))
 
-  last = max(count - 1, 0)
+  last = app.shelf.last_position()
   if ui.is_pressed(:left) { app.aside = :shelf(max(selected - 1, 0)) }
   if ui.is_pressed(:right) { app.aside = :shelf(min(selected + 1, last)) }
   if ui.is_pressed(:home) { app.aside = :shelf(0) }

@@ -94,7 +94,7 @@ test "whatever a save leaves on the shelf, the right piece is named, or else the
   game.app = App.new(shelf_of(before))
   opened = game.press("s" + left.repeat(steps_left % 4))
   was = Order.all.first_where(order => opened.contains(order.design().title))
-  game.app.mark_saved(shelf_of(after))
+  game.app.adopt_saved_shelf(shelf_of(after))
 
   (screen, orders) = (game.screen(), game.app.shelf.pieces.map(piece => piece.order))
   expect screen.contains("nothing here") == orders.is_empty()

@@ -35,7 +35,7 @@ pub fn Game.new(size: (Int, Int) = (80, 24)) -> Game {
 pub fn Game.frame(edit self) -> Frame {
   @session.render((edit provider) => with ui.View = edit provider {
     view.show(edit @app, true, is_behind: false, (edit app) => {
-      if @can_save { app.mark_saved(copy app.shelf) }
+      if @can_save { app.adopt_saved_shelf(copy app.shelf) }
     })
   })
 }

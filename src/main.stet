@@ -21,13 +21,15 @@ const time_to_stop = 5s
 const save_delay = 50ms
 const retry_delay = 5s
 
-fn save(edit app: App, home: Path) {
-  if not app.unsaved.is_empty() { app.mark_saved(storage.add(home, app.unsaved)) }
+// Adds the unsaved pieces to the shelf's file, if there are any.
+fn save_or_fail(edit app: App, home: Path) {
+  if not app.unsaved.is_empty() { app.adopt_saved_shelf(storage.add(home, app.unsaved)) }
 }
 
-// The game goes on after a save fails. The file's whole path would crowd the reason off the screen.
-fn try_saving(edit app: App, home: Path) {
-  save(edit app, home) catch e {
+// During the game, a failure only goes on the screen. The file's whole path would crowd the reason
+// off it.
+fn save_or_note_why(edit app: App, home: Path) {
+  save_or_fail(edit app, home) catch e {
     app.save_problem = match e {
       io.Error(problem) => io.Error { ..problem, path: storage.file_name }.unquoted()
       else => "{storage.file_name}: {e}"
@@ -35,10 +37,11 @@ fn try_saving(edit app: App, home: Path) {
   }
 }
 
-fn autosave(edit app: App, home: Path) {
+// This runs with the view. It saves just after a sale, and keeps trying if that fails.
+fn save_when_due(edit app: App, home: Path) {
   if app.unsaved.is_empty() { return }
   if ui.every("save", if app.save_problem is none { save_delay } else { retry_delay }) {
-    try_saving(edit app, home)
+    save_or_note_why(edit app, home)
   }
 }
 
@@ -53,9 +56,9 @@ fn run_on_screen(edit app: App, home: Path) -> ui.Ending {
           edit draft,
           has_shades,
           is_behind: Output.is_behind(),
-          (edit now) => try_saving(edit now, home),
+          (edit now) => save_or_note_why(edit now, home),
         )
-        autosave(edit draft, home)
+        save_when_due(edit draft, home)
       })
     }
   })
@@ -90,7 +93,7 @@ pub fn main() -> u8 {
 
   var app = App.new(saved)
   exit_code = play(edit app, home)
-  save(edit app, home) catch e {
+  save_or_fail(edit app, home) catch e {
     path = system.unquoted_line(storage.file_in(home).display())
     return io.report(
       1,

@@ -23,6 +23,9 @@ pub fn Shelf.new() -> Shelf { Shelf {} }
 
 pub fn Shelf.has(self, id: Str) -> Bool { @pieces.any(piece => piece.id == id) }
 
+// Where the newest piece is, or 0 if the shelf is empty.
+pub fn Shelf.last_position(self) -> Size { max(@pieces.size - 1, 0) }
+
 pub fn Shelf.purse(self) -> Int { @pieces.sum(piece => piece.pay) }
 
 pub fn Shelf.add(edit self, piece: Piece) {

@@ -13,10 +13,10 @@ const min_rows = 20
 
 // This runs again after every key or timer, so change the state only inside a handler, such as
 // `if ui.is_pressed(…)` or `if ui.every(…)`. `is_behind` is true while the terminal has yet to
-// take an earlier frame. `try_saving` saves any unsaved pieces at once, if it can.
-pub fn show(edit app: App, has_shades: Bool, is_behind: Bool, try_saving: fn(edit App)) {
+// take an earlier frame. `save_now` saves any unsaved pieces at once, if it can.
+pub fn show(edit app: App, has_shades: Bool, is_behind: Bool, save_now: fn(edit App)) {
   if ui.is_pressed(:char('q')) {
-    try_saving(edit app)
+    save_now(edit app)
     quitting.quit_or_ask(edit app)
   }
 

@@ -44,7 +44,7 @@ test "a failed save is on the screen until one works, which brings in any other 
   expect game.screen().contains("Not saved yet: the disk is full")
   var merged = shelf.Shelf.new()
   for piece in other.app.unsaved + game.app.unsaved { merged.add(piece) }
-  game.app.mark_saved(merged)
+  game.app.adopt_saved_shelf(merged)
   expect game.screen().contains("Purse 66") and not game.screen().contains("Not saved")
   expect game.app.unsaved.is_empty()
 }
