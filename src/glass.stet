@@ -1,6 +1,6 @@
 // The bubble on the pipe, as a row of rings. Each ring keeps the glass that it was gathered with,
 // so a wall's thickness isn't stored: it's that glass, spread over the ring's surface.
-part swelling
+part jets, swelling
 
 import ./outline { Outline, Point, Radius, Section, mm }
 import ./ring { Forces, Jet, Ring, Site, degree }
@@ -128,6 +128,17 @@ pub fn Glass.tick(edit self, forces: Forces) {
   @rings = List.filled_by(ring_count, index => @rings[index].after_tick(@site(index), forces))
 }
 
+// Returns the piece as it is one tick later. Claims use this to compare one tick with another.
+pub fn Glass.after_tick(self, forces: Forces) -> Glass {
+  claim every index in 0..ring_count {
+    result.rings[index] == @rings[index].after_tick(@site(index), forces)
+  }
+
+  var next = copy self
+  next.tick(forces)
+  next
+}
+
 fn Glass.site(self, index: RingIndex) -> Site {
   (near, far) = (@rings[max(index - 1, 0)], @rings[min(index + 1, ring_count - 1)])
   Site {
@@ -150,22 +161,4 @@ fn Glass.smooth_radius(self, index: RingIndex) -> Radius {
   near_gap = here.length + if index == 0 { 0 } else { @rings[index - 1].length }
   far_gap = here.length + far.length
   (near_radius * far_gap + far.radius * near_gap) / (near_gap + far_gap)
-}
-
-// Beside the same tick without it, a jet changes nothing but heat, and only within 20 mm of where
-// it's aimed. The torch never cools a ring, and the air never warms one.
-pub proof fn a_jet_changes_only_nearby_heat(
-  piece: Glass,
-  forces: Forces,
-  jet: Jet,
-  tool: Size,
-  index: RingIndex,
-) {
-  claim if piece.after_tick(Forces { ..forces, jet_at: (jet, tool) }) returns aimed
-      and piece.after_tick(Forces { ..forces, jet_at: none }) returns left {
-    (on, off) = (aimed.rings[index], left.rings[index])
-    on == Ring { ..off, heat: on.heat }
-      and (on.heat == off.heat or (piece.middle(index) - tool).abs() < 20 * mm)
-      and if jet is :torch { on.heat >= off.heat } else { on.heat <= off.heat }
-  }
 }

@@ -121,7 +121,7 @@ pub fn Ring.after_tick(self, site: Site, forces: Forces) -> Ring {
 }
 
 // How much wider and how much longer a ring gets, in millionths of its size.
-fn Ring.growth(self, site: Site, forces: Forces) -> (Int, Int) {
+pub fn Ring.growth(self, site: Site, forces: Forces) -> (Int, Int) {
   soft = softness(@heat)
   blown = if forces.is_blowing { swelling(@heat, site.wall) } else { 0 }
   flung = if forces.spin is :fast { soft * 4 } else { 0 }
@@ -180,45 +180,4 @@ fn after_jet(heat: Heat, site: Site, forces: Forces) -> Heat {
 fn share_in_furnace(x: Size, forces: Forces) -> Share {
   mouth = forces.furnace_mouth else return 0
   ((x - mouth + furnace_fringe) * 1000 / (2 * furnace_fringe)).clamp(0, 1000)
-}
-
-// Of two walls, the one that's at least as hot and at least as thin swells at least as fast.
-pub proof fn hot_thin_walls_swell_first(hot: Heat, cool: Heat, thin: Size, thick: Size) {
-  require hot >= cool, thin <= thick
-
-  claim swelling(hot, thin) >= swelling(cool, thick)
-}
-
-// What a puff adds to a ring's radius in a tick is its `swelling`, give or take 2 micrometres of
-// rounding. It adds less near the pipe, or at the limits of the radius, and never takes any away.
-pub proof fn a_puff_adds_the_swelling(start: Ring, site: Site, forces: Forces) {
-  claim if start.after_tick(site, Forces { ..forces, is_blowing: true }) returns blown
-      and start.after_tick(site, Forces { ..forces, is_blowing: false }) returns still {
-    gain = blown.radius - still.radius
-    due = start.radius * swelling(start.heat, site.wall)
-    gain >= 0
-      and (gain - 2) * million <= due
-      and if site.x >= pipe_grip and min_radius < still.radius and blown.radius < max_radius {
-        (gain + 2) * million >= due
-      }
-  }
-
-  puff = swelling(start.heat, site.wall)
-  unblown = start.growth(site, Forces { ..forces, is_blowing: false }).0
-
-  // The puff adds to the rate of widening, and nothing else in the radius depends on it.
-  prove start.growth(site, Forces { ..forces, is_blowing: true }).0 == unblown + puff
-  widening_adds_up(start.radius, unblown, puff, min(site.x, pipe_grip) * 1000 / pipe_grip)
-}
-
-spec fn widened(radius: Int, rate: Int, freedom: Int) -> Int {
-  radius * rate * freedom / 1000 / million
-}
-
-proof fn widening_adds_up(radius: Int, rate: Int, extra: Int, freedom: Int) {
-  require radius >= 0, extra >= 0, 0 <= freedom <= 1000
-
-  spec gain = widened(radius, rate + extra, freedom) - widened(radius, rate, freedom)
-  claim gain >= 0, (gain - 2) * million <= radius * extra
-  claim if freedom == 1000 { (gain + 2) * million >= radius * extra }
 }
