@@ -1,10 +1,10 @@
 // The words that are written over the picture at the bench: the welcome, the warnings and a loss.
 import extra/tui { Frame, Style }
 import ./bench { Bench }
+import ./camera { Camera }
 import ./hazards { Hazard }
 import ./ink
 import ./picture { rgb, whole }
-import ./scene { Camera }
 
 const urgent = Style {
   color: rgb(255, 255, 255).color(),

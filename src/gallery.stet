@@ -4,8 +4,8 @@ import extra/tui { Frame }
 import ./app { App }
 import ./ink { plain, strong, tinted }
 import ./outline { mm }
+import ./palette
 import ./picture { Picture, Spot, rgb, whole }
-import ./scene
 import ./shelf { Piece }
 
 // Each piece has a niche of this size, and one that's larger is drawn smaller.
@@ -21,7 +21,7 @@ pub fn show(edit app: App, selected: Size, has_shades: Bool) {
   if app.shelf.pieces.get(selected) is some(piece) {
     design = piece.order.design()
     ink.line([
-      strong(design.title, scene.tint(design)),
+      strong(design.title, palette.tint(design)),
       plain(" for {design.customer}"),
       tinted("   {selected + 1} of {count}", ink.grey),
     ])
@@ -64,7 +64,7 @@ fn draw_shelves(edit frame: Frame, pieces: [Piece], selected: Size, has_shades: 
   margin = frame.columns % niche_columns / 2 + niche_columns / 2
 
   var picture = Picture.new(frame.columns, frame.rows, spot => {
-    if (whole(spot.y / 2.0) + 1) % niche_rows == 0 { wood } else { scene.gloom }
+    if (whole(spot.y / 2.0) + 1) % niche_rows == 0 { wood } else { palette.gloom }
   })
 
   var labels = List<(Int, Int, Text)>()
@@ -89,7 +89,7 @@ fn draw_shelves(edit frame: Frame, pieces: [Piece], selected: Size, has_shades: 
 
 // Stands a piece on its tip at `foot`, with the end that was on the pipe at the top.
 fn draw_standing(edit picture: Picture, piece: Piece, foot: Spot, full_scale: F64) {
-  (shape, light) = (piece.outline, scene.tint(piece.order.design()))
+  (shape, light) = (piece.outline, palette.tint(piece.order.design()))
   breadth = 2 * shape.widest() + shape.lowest()
   scale = full_scale
     / max(1.0, max(F64(shape.length()) / F64(niche_height), F64(breadth) / F64(niche_width)))
@@ -106,7 +106,7 @@ fn draw_standing(edit picture: Picture, piece: Piece, foot: Spot, full_scale: F6
       Spot { x: middle - radius, y },
       Spot { x: middle + radius, y },
       -0.4,
-      scene.gloom.mix(light, 0.35),
+      palette.gloom.mix(light, 0.35),
     )
   }
 

@@ -3,12 +3,12 @@ import extra/term_ui as ui
 import extra/tui { Frame }
 import ./app { App }
 import ./bench { alarm }
+import ./camera { Camera }
 import ./eyes
 import ./hands { Cause }
 import ./hazards { Hazard }
 import ./orders { Order }
 import ./picture
-import ./scene { Camera }
 import ./view
 
 pub const up = "\x1b[A"

@@ -1,11 +1,11 @@
 // The gauge under the picture, whose bars show how thick and how sound the walls are.
 import extra/tui { Frame }
+import ./camera { Camera, Strip }
 import ./glass { Glass }
 import ./hazards
 import ./ink { tinted }
 import ./orders { Design }
 import ./picture { Light, whole }
-import ./scene { Camera, Strip }
 import ./verdict
 
 const bars = ["▁", "▂", "▃", "▄", "▅", "▆", "▇", "█"]

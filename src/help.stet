@@ -4,8 +4,8 @@ import extra/tui { Run }
 import ./app { App }
 import ./gauge { Soundness }
 import ./ink { plain, strong, tinted }
+import ./palette
 import ./ring { degree }
-import ./scene
 
 const lessons = [
   ("f", "Slide into the furnace as far as the tool, or out again."),
@@ -44,5 +44,5 @@ pub fn show(edit app: App) {
 }
 
 fn heat_scale() -> List<Run> {
-  List.filled_by(21, step => tinted("█", scene.glow((400 + 40 * step) * degree)))
+  List.filled_by(21, step => tinted("█", palette.glow((400 + 40 * step) * degree)))
 }

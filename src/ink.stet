@@ -1,10 +1,10 @@
 // The styles of the game's text. Every screen is dark, whatever the terminal's own colors are.
 import extra/term_ui as ui
 import extra/tui { Run, Style }
+import ./palette
 import ./picture { Light, rgb }
-import ./scene
 
-pub const page = Style { color: rgb(220, 212, 200).color(), background: scene.gloom.color() }
+pub const page = Style { color: rgb(220, 212, 200).color(), background: palette.gloom.color() }
 
 pub const grey = rgb(145, 140, 140)
 pub const gold = rgb(255, 205, 95)

@@ -5,8 +5,8 @@ import ./gauge
 import ./ink { plain, strong, tinted }
 import ./orders { Design }
 import ./outline { Outline, in_mm, in_tenths }
+import ./palette
 import ./ring { Jet, Spin, degree }
-import ./scene
 
 pub fn of_tool(bench: Bench, design: Design) -> List<Run> {
   place = plain("Tool {in_mm(bench.tool)} mm: ")
@@ -16,7 +16,7 @@ pub fn of_tool(bench: Bench, design: Design) -> List<Run> {
     place,
     strong(
       "{heat / degree}° {if bench.glass.rings[index].is_soft() { "soft" } else { "rigid" }}",
-      scene.glow(heat),
+      palette.glow(heat),
     ),
     plain("   width {width_at(bench.glass.outline(), bench.tool)}"),
     tinted(" (wants {width_at(design.outline(), bench.tool)})", ink.blue),

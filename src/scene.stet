@@ -1,20 +1,13 @@
-// The picture of the workshop. The camera follows the pipe, so when the piece slides into the
-// furnace, it's the furnace that moves across the screen.
+// The picture at the bench: the pipe, the glass, and what plays around it.
 import math { tau }
 import ./bench { Bench }
+import ./camera { Camera }
+import ./furnace
 import ./glass { Glass, pipe_radius, ring_count }
-import ./orders { Design }
 import ./outline { Outline, Section, mm }
+import ./palette { gloom, glow }
 import ./picture { Light, Picture, Spot, rgb, whole }
-import ./ring { Heat, Jet, Tilt, degree }
-
-// The part of the workshop that's always in view, and how much of its width is pipe.
-const view_width = 320 * mm
-const view_height = 128 * mm
-const pipe_in_view = 32 * mm
-
-// Half the height of the furnace's opening.
-const furnace_opening = 54 * mm
+import ./ring { Jet }
 
 // Walls are drawn this many times as thick as they are, or a thin one would be lost in a pixel.
 const wall_emphasis = 1.25
@@ -23,76 +16,7 @@ const wall_emphasis = 1.25
 // pixel to show on a terminal that has no shades.
 const hairline = 1.4
 
-pub const gloom = rgb(20, 18, 20)
 const steel = rgb(175, 180, 190)
-
-// `origin` is the end of the pipe. `scale` is in pixels to the micrometre.
-pub data Camera { origin: Spot, scale: F64, slant: F64 = 0.0 }
-
-pub fn Camera.new(columns: Size, rows: Size, tilt: Tilt) -> Camera {
-  (width, height) = (F64(columns), 2.0 * F64(rows))
-  scale = min(width / F64(view_width), height / F64(view_height))
-  slant = match tilt {
-    :up => -0.1
-    :level => 0.0
-    :down => 0.1
-  }
-
-  x = (width - F64(view_width) * scale) / 2.0 + F64(pipe_in_view) * scale
-
-  // The pipe pivots about the middle of a piece, which keeps the piece in view.
-  Camera { origin: Spot { x, y: height / 2.0 - slant * F64(90 * mm) * scale }, scale, slant }
-}
-
-// The place that's `x` along the pipe's line, and `y` below it.
-pub fn Camera.spot(self, x: Int, y: Int) -> Spot {
-  Spot { x: @origin.x + @pixels(x), y: @origin.y + @pixels(y) + @pixels(x) * @slant }
-}
-
-pub fn Camera.pixels(self, length: Int) -> F64 { F64(length) * @scale }
-
-// The distance from the pipe that a column of the screen shows.
-pub fn Camera.x_of(self, column: Int) -> Int { whole((F64(column) + 0.5 - @origin.x) / @scale) }
-
-// The stretch of a piece that a column of the screen shows, from `from` up to `to`.
-pub data Strip { column: Int, from: Size, to: Size }
-
-// Divides a piece among the columns, so that all of it is in one strip or another. The last strips
-// of a long piece may be off the screen.
-pub fn Camera.strips(self, length: Size) -> List<Strip> {
-  var strips = List<Strip>(), column = whole(@origin.x), from = 0
-  while from < length {
-    to = min(whole((F64(column + 1) - @origin.x) / @scale + 0.5), length)
-    if to > from { strips.push(Strip { column, from, to }) }
-    (column, from) = (column + 1, to)
-  }
-
-  strips
-}
-
-pub fn Strip.middle(self) -> Size { (@from + @to) / 2 }
-
-// Rigid glass is grey or blue, and soft glass glows from red up to white.
-const glows = [
-  (400, rgb(140, 175, 205)),
-  (690, rgb(165, 140, 150)),
-  (710, rgb(200, 45, 40)),
-  (850, rgb(245, 105, 25)),
-  (1020, rgb(255, 190, 55)),
-  (1200, rgb(255, 250, 215)),
-]
-
-pub fn glow(heat: Heat) -> Light {
-  var light = glows[0].1
-  for index in 1..glows.size {
-    (from, to) = (glows[index - 1].0 * degree, glows[index].0 * degree)
-    light = light.mix(glows[index].1, F64(heat - from) / F64(to - from))
-  }
-
-  light
-}
-
-pub fn tint(design: Design) -> Light { rgb(design.tint.0, design.tint.1, design.tint.2) }
 
 // `clock` counts ticks, and `turns` is how many times the pipe has turned.
 pub fn workshop(
@@ -106,7 +30,7 @@ pub fn workshop(
   var picture = Picture.new(columns, rows, spot => {
     x = (spot.x - camera.origin.x) / camera.scale - F64(bench.furnace_mouth)
     y = (spot.y - F64(rows)) / camera.scale
-    backdrop(x / F64(mm), y / F64(mm), clock)
+    furnace.backdrop(x / F64(mm), y / F64(mm), clock)
   })
 
   draw_pipe(edit picture, camera, turns, bench.forces().is_blowing)
@@ -118,27 +42,6 @@ pub fn workshop(
   }
 
   picture
-}
-
-// `x` and `y` are in millimetres from the middle of the furnace's mouth.
-fn backdrop(x: F64, y: F64, clock: Int) -> Light {
-  opening = F64(furnace_opening / mm)
-  if x < 0.0 {
-    return gloom.mix(rgb(70, 32, 18), (1.0 + x / 60.0) * (1.0 - y.abs() / 90.0).clamp(0.0, 1.0))
-  }
-
-  if y.abs() > opening { return brick(x, y) }
-
-  time = F64(clock / 2)
-  flame_height = 15.0 + 6.0 * (x / 7.0 + time * 0.9).sin() + 5.0 * (x / 3.1 - time * 1.3).sin()
-  flame = 1.0 - (opening - y) / flame_height
-  rgb(68, 20, 10).mix(rgb(235, 95, 15), flame * 1.5).mix(rgb(255, 215, 90), flame * 2.0 - 1.0)
-}
-
-fn brick(x: F64, y: F64) -> Light {
-  course = whole(y.abs() / 9.0)
-  shade = (whole(x / 22.0 + F64(course) / 2.0) * 2 + course) % 3
-  rgb(125, 62, 42).mix(rgb(165, 95, 62), F64(shade) / 2.0)
 }
 
 fn draw_pipe(edit picture: Picture, camera: Camera, turns: F64, is_blowing: Bool) {
@@ -301,7 +204,7 @@ pub fn draw_shards(edit picture: Picture, camera: Camera, piece: Glass, age: Int
         ends[0],
         ends[1],
         0.0,
-        glow(piece.rings[index].heat).mix(glows[0].1, time / 60.0),
+        glow(piece.rings[index].heat).mix(palette.cold_glass, time / 60.0),
       )
     }
   }

@@ -3,6 +3,7 @@ import ./bench { Move }
 import ./eyes
 import ./hands { Hands, made_by_the_method }
 import ./orders { Order }
+import ./ring { Tilt, degree }
 
 fn drawn(bench: Bench, columns: Size, rows: Size) -> Frame {
   var frame = Frame.new((columns, rows))
@@ -15,12 +16,6 @@ test "a piece is drawn in cutaway, with a wall above and below a hollow" {
   rows = drawn(made_by_the_method(:float), 80, 16).text().lines().map(line => line.char_list())
   through_the_middle = rows.map(row => if row.get(22) is none | some(' ') { " " } else { "#" })
   expect through_the_middle.join("").words().count() == 2
-}
-
-test "glass that can be worked glows warm, and rigid glass doesn't" (heat: Heat) {
-  light = glow(heat)
-  if heat >= 710 * degree { expect light.red >= 200.0 }
-  if heat <= 690 * degree { expect light.red <= 165.0 and light.blue >= 150.0 }
 }
 
 // A long piece whose heat runs from a rigid neck to a white-hot tip.
@@ -73,13 +68,6 @@ test "a wall is drawn as thick as it is there, with its emphasis" {
 
     // There are two walls, and two pixels to the millimetre.
     expect (F64(lit) - 4.0 * wall_emphasis * F64(piece.wall(index)) / F64(mm)).abs() <= 3.0
-  }
-}
-
-test "hotter glass glows brighter" (one: Heat, other: Heat) {
-  (cool, hot) = (min(one, other), max(one, other))
-  if cool >= 710 * degree {
-    expect glow(cool).red <= glow(hot).red and glow(cool).green <= glow(hot).green
   }
 }
 

@@ -5,13 +5,14 @@ import extra/tui { Frame, Key }
 import ./app { App }
 import ./banners
 import ./bench { Bench, Move }
+import ./camera { Camera }
 import ./gauge
 import ./ink { plain, tinted }
 import ./outline { Section, mm }
 import ./picture { Picture, rgb, whole }
 import ./readouts
 import ./ring
-import ./scene { Camera }
+import ./scene
 
 pub const moves: List<(Key, Move)> = [
   (:char('f'), :heat_to_tool),
