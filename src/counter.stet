@@ -3,11 +3,11 @@ import extra/term_ui as ui
 import extra/tui { Frame }
 import ./app { App, Sale }
 import ./camera { Camera }
+import ./cutaway
 import ./glass { ring_count }
 import ./ink { plain, strong, tinted }
 import ./palette
 import ./picture { Picture, whole }
-import ./scene
 
 table reaction(percent_of_price: Int) -> Str {
   100     => "Flawless. I shall tell everyone."
@@ -49,8 +49,14 @@ fn draw_piece(edit frame: Frame, app: App, sale: Sale, has_shades: Bool) {
   (piece, design) = (app.bench.glass, app.order.design())
   camera = Camera.new(frame.columns, frame.rows, :level)
   var picture = Picture.new(frame.columns, frame.rows, _ => palette.gloom)
-  scene.draw_glass(edit picture, camera, piece, List.filled(ring_count, palette.tint(design)), 0.12)
-  scene.draw_order(edit picture, camera, design.outline())
+  cutaway.draw_glass(
+    edit picture,
+    camera,
+    piece,
+    List.filled(ring_count, palette.tint(design)),
+    0.12,
+  )
+  cutaway.draw_order(edit picture, camera, design.outline())
   picture.paint(edit frame, has_shades)
 
   var taken = List<(Int, Int)>()

@@ -1,8 +1,15 @@
-// How the glass and its order's outline are drawn.
+// The glass and its order's outline, first on the game's screens and then in a picture alone.
+import extra/tui { Frame }
+import ./bench { Bench }
+import ./eyes
 import ./game { Game, Sight, right }
-import ./hands
+import ./glass { ring_count }
+import ./hands { made_by_the_method }
 import ./orders { Order }
-import ./outline { mm }
+import ./outline { Section, mm }
+import ./palette { glow }
+import ./picture { rgb }
+import ./ring { Tilt, degree }
 
 fn last_dotted_column(screen: Str) -> Int? {
   screen.lines()
@@ -77,4 +84,105 @@ test "a stub whose walls are thicker than it is wide is drawn as a stub" {
   // The pipe ends 8 columns in, and the furnace begins at 71.
   expect List.filled_by(60, at => 8 + at).filter(column => not sight.lit_in(column).is_empty())
     == [8, 9, 10]
+}
+
+// Holds the picture of a piece to the outline that's judged, to within one pixel, which is a column
+// or half a row. It's drawn behind an order's dots, as dim and as bright as glass ever is.
+fn expect_drawn_as_judged(piece: Glass, order: Order, tilt: Tilt, columns: Size, rows: Size) {
+  camera = Camera.new(columns, rows, tilt)
+  for heat in [635 * degree, ring.furnace_heat] {
+    var picture = Picture.new(columns, rows, _ => gloom)
+    draw_glass(edit picture, camera, piece, List.filled(ring_count, glow(heat)), 0.0)
+    draw_order(edit picture, camera, order.design().outline())
+    for has_shades in [true, false] {
+      var frame = Frame.new((columns, rows))
+      picture.paint(edit frame, has_shades)
+      lit = eyes.lit_pixels(frame)
+      expect_out_to_the_outline(lit, piece.outline(), camera)
+      expect_no_further(lit, piece.outline(), camera)
+      expect_solid_without_a_hollow(lit, piece, camera)
+    }
+  }
+}
+
+// The top and the bottom of the outline, at each of its corners and every half millimetre.
+fn slices(shape: Outline, camera: Camera) -> List<(Spot, Spot)> {
+  places = List.filled_by(shape.length() / 500, at => at * 500) + shape.points.map(at => at.x)
+  places.filter_map(x => {
+    Section { radius, drop } = try shape.at(x)
+    (camera.spot(x, drop - radius), camera.spot(x, drop + radius))
+  })
+}
+
+// The rows or columns whose middles are in this range.
+fn pixels_in(from: F64, to: F64, size: Size) -> List<Int> {
+  (first, end) = (max(-whole(0.5 - from), 0), min(whole(to + 0.5), size))
+  List.filled_by(max(end - first, 0), at => first + at)
+}
+
+fn expect_out_to_the_outline(lit: [List<Bool>], shape: Outline, camera: Camera) {
+  (width, height) = (lit[0].size, lit.size)
+  for (top, bottom) in slices(shape, camera) {
+    for edge in [top, bottom] {
+      if not (2.0 < edge.x < F64(width - 2) and 2.0 < edge.y < F64(height - 2)) { continue }
+
+      // A pixel's near side is half a pixel closer than its middle.
+      expect pixels_in(edge.y - 1.5, edge.y + 1.5, height).any(row => {
+        pixels_in(edge.x - 1.5, edge.x + 1.5, width).any(column => lit[row][column])
+      })
+    }
+  }
+}
+
+fn expect_no_further(lit: [List<Bool>], shape: Outline, camera: Camera) {
+  var outside = copy lit
+  for (top, bottom) in slices(shape, camera) {
+    for row in pixels_in(top.y - 1.0, bottom.y + 1.0, lit.size) {
+      for column in pixels_in(top.x - 1.0, top.x + 1.0, lit[0].size) {
+        outside[row][column] = false
+      }
+    }
+  }
+
+  expect outside.sum(row => row.count(is_lit => is_lit)) == 0
+}
+
+// A column that has a hollow in only part of its width may be drawn either way.
+fn expect_solid_without_a_hollow(lit: [List<Bool>], piece: Glass, camera: Camera) {
+  shape = piece.outline()
+  var has_hollow = List.filled(lit[0].size, false)
+  for x in 0..piece.length() by 100 {
+    (section, index) = (shape.at(x) else panic("no glass"), piece.ring_at(x) else panic("no ring"))
+    column = whole(camera.spot(x, 0).x)
+    if column < has_hollow.size and piece.wall(index) < section.radius { has_hollow[column] = true }
+  }
+
+  for column, is_hollow in has_hollow {
+    stretches = lit.map(row => if row[column] { "#" } else { " " }).join("").words().count()
+    expect is_hollow or stretches <= 1
+  }
+}
+
+test "each order's piece, a lump and a stub are drawn out to their outlines and no further" {
+  (columns, rows) = each((80, 11), (80, 16), (160, 32))
+  oddities: List<Bench> = [Bench.new(), hands.shortened_to(0), hands.pinched_stub()]
+  for order in Order.all {
+    for bench in oddities + [made_by_the_method(order)] {
+      for tilt in Tilt.all {
+        expect_drawn_as_judged(bench.glass, order, tilt, columns, rows)
+      }
+    }
+  }
+}
+
+data Room { columns: Int where 80 <= it <= 200, rows: Int where 10 <= it <= 40 }
+
+test "any piece is drawn out to its outline and no further, in any window" (
+  start: hands.Start,
+  gestures: hands.Gestures,
+  order: Order,
+  room: Room,
+) {
+  bench = hands.fumbled(start, gestures)
+  expect_drawn_as_judged(bench.glass, order, bench.tilt, room.columns, room.rows)
 }

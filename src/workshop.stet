@@ -6,6 +6,7 @@ import ./app { App }
 import ./banners
 import ./bench { Bench, Move }
 import ./camera { Camera }
+import ./cutaway
 import ./gauge
 import ./ink { plain, tinted }
 import ./outline { Section, mm }
@@ -103,7 +104,7 @@ fn draw_stage(edit frame: Frame, app: App, has_shades: Bool) {
   (bench, rows) = (app.bench, frame.rows - 1)
   camera = Camera.new(frame.columns, rows, bench.tilt)
   var picture = scene.workshop(bench, camera, frame.columns, rows, app.clock, app.turns)
-  scene.draw_order(edit picture, camera, app.order.design().outline())
+  cutaway.draw_order(edit picture, camera, app.order.design().outline())
   if bench.loss is not none {
     scene.draw_shards(edit picture, camera, bench.glass, app.broken_for)
   }
