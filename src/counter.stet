@@ -44,18 +44,17 @@ pub fn show(edit app: App, sale: Sale, has_shades: Bool) {
   if ui.is_pressed(:char('s')) { app.open_shelf() }
 }
 
+// A sold piece no longer turns. Stopping it at this share of a turn leaves the streak on its far
+// wall a little over halfway from the middle to the lower edge.
+const resting_turns = 0.12
+
 // Shows the cooled piece against its order, with each remark's number at the spot that it's about.
 fn draw_piece(edit frame: Frame, app: App, sale: Sale, has_shades: Bool) {
   (piece, design) = (app.bench.glass, app.order.design())
   camera = Camera.new(frame.columns, frame.rows, :level)
   var picture = Picture.new(frame.columns, frame.rows, _ => palette.gloom)
-  cutaway.draw_glass(
-    edit picture,
-    camera,
-    piece,
-    List.filled(ring_count, palette.tint(design)),
-    0.12,
-  )
+  lights = List.filled(ring_count, palette.tint(design))
+  cutaway.draw_glass(edit picture, camera, piece, lights, resting_turns)
   cutaway.draw_order(edit picture, camera, design.outline())
   picture.paint(edit frame, has_shades)
 

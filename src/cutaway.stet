@@ -17,7 +17,8 @@ const hairline = 1.4
 data Span { top: F64, bottom: F64 }
 
 // Draws the piece cut open, with each ring in its own light. Each column is filled inward from the
-// outline, so no wall can spill out of it, however thick it is.
+// outline, so no wall can spill out of it, however thick it is. `turns` is how many times the pipe
+// has turned, which places a streak on the far wall.
 pub fn draw_glass(
   edit picture: Picture,
   camera: Camera,

@@ -3,9 +3,9 @@ import extra/term_ui as ui
 import extra/tui { Frame }
 import ./app { App }
 import ./ink { plain, strong, tinted }
-import ./outline { mm }
+import ./outline { Outline, Section, mm }
 import ./palette
-import ./picture { Picture, Spot, rgb, whole }
+import ./picture { Light, Picture, Spot, rgb, whole }
 import ./shelf { Piece }
 
 // Each piece has a niche of this size, and one that's larger is drawn smaller.
@@ -98,39 +98,53 @@ fn draw_standing(edit picture: Picture, piece: Piece, foot: Spot, full_scale: F6
     y: foot.y - F64(shape.length()) * scale,
   }
 
+  draw_body(edit picture, shape, top, scale, palette.gloom.mix(light, 0.35))
+
+  // The gleam runs halfway out to the left edge. It comes first, so that the edges cover it.
+  gleam = light.mix(rgb(255, 255, 255), 0.6)
+  draw_line_down(edit picture, shape, top, scale, side: -0.5, light: gleam, opacity: 0.3)
+  for side in [-1.0, 1.0] {
+    draw_line_down(edit picture, shape, top, scale, side, light, 1.0)
+  }
+}
+
+// A stroke fades out over a pixel past its radius, so one with a radius below 0 is finer than that,
+// and never quite solid. The body's strokes reach 0.6 of a pixel, which keeps them from blurring
+// past the edges, and a line reaches 0.9, which keeps a slim neck from running together.
+const body_stroke_radius = -0.4
+const line_stroke_radius = -0.1
+
+// Fills a standing piece with a stroke across each slice.
+fn draw_body(edit picture: Picture, shape: Outline, top: Spot, scale: F64, light: Light) {
   for x in 0..shape.length() by 2 * mm {
     section = shape.at(x) else continue
     (middle, y) = (top.x + F64(section.drop) * scale, top.y + F64(x) * scale)
-    radius = max(F64(section.radius) * scale - 0.5, 0.0)
-    picture.stroke(
-      Spot { x: middle - radius, y },
-      Spot { x: middle + radius, y },
-      -0.4,
-      palette.gloom.mix(light, 0.35),
-    )
-  }
-
-  // The two edges, and a gleam between them.
-  for (side, line_light) in [
-    (-0.5, light.mix(rgb(255, 255, 255), 0.6)),
-    (-1.0, light),
-    (1.0, light),
-  ] {
-    edge = shape.points.map(point => Spot {
-      x: top.x
-        + F64(point.section.drop) * scale
-        + side * max(F64(point.section.radius) * scale - 0.5, 0.0),
-      y: top.y + F64(point.x) * scale - 0.5,
-    })
-
-    for index in 1..edge.size {
-      picture.stroke(
-        edge[index - 1],
-        edge[index],
-        -0.1,
-        line_light,
-        if side == -0.5 { 0.3 } else { 1.0 },
-      )
-    }
+    radius = drawn_radius(section, scale)
+    (left, right) = (Spot { x: middle - radius, y }, Spot { x: middle + radius, y })
+    picture.stroke(left, right, body_stroke_radius, light)
   }
 }
+
+// Draws a line down a standing piece. `side` runs from -1 at its left edge to 1 at its right.
+fn draw_line_down(
+  edit picture: Picture,
+  shape: Outline,
+  top: Spot,
+  scale: F64,
+  side: F64,
+  light: Light,
+  opacity: F64,
+) {
+  // The line is raised by half a pixel, so that its end rests on the plank and not in it.
+  line = shape.points.map(point => Spot {
+    x: top.x + F64(point.section.drop) * scale + side * drawn_radius(point.section, scale),
+    y: top.y + F64(point.x) * scale - 0.5,
+  })
+
+  for index in 1..line.size {
+    picture.stroke(line[index - 1], line[index], line_stroke_radius, light, opacity)
+  }
+}
+
+// A stroke spreads to both sides, so it's centered half a pixel inside the outline.
+fn drawn_radius(section: Section, scale: F64) -> F64 { max(F64(section.radius) * scale - 0.5, 0.0) }

@@ -59,13 +59,19 @@ fn draw_pipe(edit picture: Picture, camera: Camera, turns: F64, is_blowing: Bool
   }
 }
 
+// Each soft ring glows, and their glows overlap. So that the halo doesn't depend on how closely the
+// rings are packed, each one's opacity is its softness times its share of this length.
+const halo_length = 150 * mm
+
 fn draw_halo(edit picture: Picture, camera: Camera, piece: Glass) {
   shape = piece.outline()
   for index, each in piece.rings {
     if not each.is_soft() { continue }
     point = shape.points[index + 1]
     middle = camera.spot(point.x, point.section.drop)
-    opacity = F64(ring.softness(each.heat)) * F64(each.length) / 1.5e8
+
+    // Softness is in thousandths.
+    opacity = F64(ring.softness(each.heat)) * F64(each.length) / F64(1000 * halo_length)
     picture.stroke(
       middle,
       middle,
