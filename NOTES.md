@@ -14,7 +14,7 @@ None.
 8. The torch and the air change only heat, and only within 20 mm of the tool, measured to a ring's middle, though heat then spreads as usual. The torch never cools any glass, and the air never warms any.
 9. Hurrying changes only how long I wait. The same moves, at the same moments of the glass's time, make exactly the same piece for the same pay.
 10. What I see is what's judged. At the bench and at the verdict, the glass is drawn out to its outline and no further, to within a column or half a row. The glow, the flame and the air may lie outside it. If the whole piece is on the screen and its gauge is all green, its walls earn 100%.
-11. `q` never loses a piece without asking me first, on any screen. It tries at once to save the pieces that I've sold, and asks if it can't, or if the one on the pipe, which is never kept, has been worked and isn't broken or sold. The question says what would be lost just then, and still waits if a save leaves nothing to lose. `y` quits, and any other key only goes back, though Ctrl-Z and Ctrl-L still suspend and redraw. Ctrl-C and signals never ask.
+11. `q` never loses a piece without asking me first, on any screen. It tries at once to save the pieces that I've sold, and asks if it can't, or if the one on the pipe, which is never kept, has been worked and isn't broken or sold. The question says how many sold pieces would be lost just then, and mentions any piece in progress. If a save leaves nothing to lose, it says so and still waits. `y` quits, and any other key only goes back, though Ctrl-Z and Ctrl-L still suspend and redraw. Ctrl-C and signals never ask.
 12. Everything fits a window of 80 by 20.
 
 ## Other rules
@@ -32,7 +32,6 @@ The glass
 - The torch and the air are strongest under the tool, and fade to nothing at their reach. Within three seconds, the torch takes a 4 mm wall from 600° to 1000°, and the air takes one from 1100° to rigid. Thinner walls change faster.
 - Soft glass slowly evens out its bumps and dents, except at the tip.
 - Steady or fast spinning brings a droop back into line, but only where the glass is soft.
-- A wall's figure may exceed the piece's width, and a piece may outgrow the screen.
 
 Hazards and warnings
 - A piece bursts if a soft wall under 0.7 mm is blown, stretched or spun fast. It cracks if any part stays under 350°, whether it was left to cool or the air chilled it, or if rigid glass is pinched. It melts through if the torch is lit, and the glass under the tool is over 1050° with a wall under 1.5 mm. While any of it is soft, it falls if it sags more than 45 mm with the spin slow or stopped, or if it's stretched or blown when it's over 225 mm long.
@@ -50,9 +49,8 @@ Pay and customers
 - The outline gets full marks if the area missed is within 5% of the order's, and none at 45%. Time and temperature don't count toward the pay.
 - A verdict has up to three remarks on the outline, and one on the worst wall. A remark on width gives its worst spot of those that are clear of the tips, and says to torch it, and then to puff or pinch.
 - The customers come in a fixed round, and any can be skipped or served again. A visit begins with the one after the last who was served. The pipette, the beads and the dumbbell follow the retort, and pay more than it does.
-- A pause between the steps of any method may cost pay.
 
 The shelf
 - After each save, the shelf shows what its file holds, which may include another game's pieces. Only an empty shelf says that it's empty.
-- If the shelf's file can't be read, the game leaves it alone, says why and exits with 1. That includes a file that links out of its folder.
+- If the shelf's file can't be read, the game leaves it alone, says why and exits with 1.
 - If a save fails, the game says so, names the file and goes on. However the game ends, it tries once more, and if that fails, it gives the file's whole path and exits with 1.

@@ -59,9 +59,9 @@ pub fn Game.hold(edit self, keys: Str, ticks: Int) -> Text {
 }
 
 // Lets time pass until the screen shows this text, and returns how long that took.
-pub fn Game.wait_for(edit self, text: Str) -> Duration {
+pub fn Game.wait_for(edit self, text: Str, held: Str = "") -> Duration {
   var waited = 0s
-  while not @screen().contains(text) {
+  while not @press(held).contains(text) {
     expect waited < 30s
     @session.advance(tick)
     waited += tick

@@ -1,5 +1,5 @@
 // The bench's screen: its keys and its readouts, and how they fit.
-import ./game { Choices, Game, backspace, ctrl_h, down, escape, left, right }
+import ./game { Choices, Game, backspace, ctrl_h, down, escape, left, right, tick, up }
 import ./hands { Cause }
 
 test "the first customer wants a flask, and its outline waits around the lump" {
@@ -16,6 +16,18 @@ test "the keys work the glass in real time" {
   expect game.press("a").contains("Tool 32 mm")
   expect game.hold("", 20).contains("Length 71 mm")
   expect game.press("f").contains("Pipe in the furnace")
+}
+
+test "the first flask turns out as README.md says" {
+  var game = Game.new()
+  _ = game.press(down)
+  expect 8.5s <= game.wait_for("Length 140 mm") <= 9.5s
+  _ = game.press(up)
+  expect game.hold(right, 17).contains("Tool 96 mm")
+  _ = game.press("f") + game.hold("", 5s / tick)
+  expect 5.5s <= game.wait_for("Length 168 mm", held: " ") <= 7s
+  screen = game.press("\r")
+  expect screen.contains("“Oh, that's lovely work.”") and screen.contains("Paid 37 of 40")
 }
 
 test "t and c turn on the torch and the air, and the readout says which is on" {
