@@ -148,7 +148,7 @@ fn expect_worst_wall(remark: Remark, piece: Glass, design: Design) {
   }
 }
 
-// Holds a piece's remarks to all that NOTES.md says of them.
+// Holds a piece's remarks to all that NOTES.md and README.md say of them.
 fn expect_fair_remarks(piece: Glass, design: Design) {
   (marks, remarks) = (verdict.judge(piece, design), remarks_on(piece, design))
   expect remarks.is_empty() == (marks.pay == design.price)

@@ -120,7 +120,8 @@ pub fn Ring.after_tick(self, site: Site, forces: Forces) -> Ring {
   }
 }
 
-// How much wider and how much longer a ring gets, in millionths of its size.
+// How much wider and how much longer a ring gets, in millionths of its size. Outside this module,
+// only the proof in swelling.stet uses this.
 pub fn Ring.growth(self, site: Site, forces: Forces) -> (Int, Int) {
   soft = softness(@heat)
   blown = if forces.is_blowing { swelling(@heat, site.wall) } else { 0 }

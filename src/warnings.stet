@@ -73,7 +73,7 @@ fn Bench.passes_over(self, move: Move) -> Bool {
   }
 }
 
-// A `t` is expected from when a warning names it until two seconds after, or until `t` or `c` is
+// A `t` is expected while a warning names it and for two seconds more, or until `t` or `c` is
 // pressed. This is called before a move is made, and after a tick.
 fn Bench.time_douse(edit self, step: Step) {
   is_named = @strain(:melt).is_warning() and @jet is some(:torch)
